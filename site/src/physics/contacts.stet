@@ -1,0 +1,66 @@
+// Finds where toys touch the scenery, and each other.
+import shading { Vec2 }
+import ./block { Block }
+import ./body { Body }
+
+// Surfaces that are this close count as touching, so that a toy at rest doesn't lose its contacts.
+const margin: F32 = 0.03
+
+// What a body touches, by its position in the list of scenery or of bodies.
+pub type Partner = scenery(Size) | body(Size)
+
+// `normal` points from the partner into the body, and `depth` is how far they overlap.
+pub data Contact { body: Size, partner: Partner, at: Vec2, normal: Vec2, depth: F32 }
+
+pub fn find(bodies: [Body], scenery: [Block]) -> List<Contact> {
+  placed = bodies.map(body => body.placed_blocks())
+  var found = List<Contact>()
+  for k, parts in placed {
+    for part in parts {
+      for j, solid in scenery { add_contacts(edit found, k, part, :scenery(j), solid) }
+      for j in 0..k {
+        for other in placed[j] { add_contacts(edit found, k, part, :body(j), other) }
+      }
+    }
+  }
+
+  found
+}
+
+// Two blocks first meet where a corner of one reaches the other.
+fn add_contacts(
+  edit found: List<Contact>,
+  body: Size,
+  part: Block,
+  partner: Partner,
+  other: Block,
+) {
+  apart = (part.center - other.center).abs() - part.extent() - other.extent()
+  if max(apart.x, apart.y) > margin { return }
+
+  for (at, normal, depth) in corners_touching(part, other) {
+    found.push(Contact { body, partner, at, normal, depth })
+  }
+
+  for (at, normal, depth) in corners_touching(other, part) {
+    found.push(Contact { body, partner, at, normal: normal * -1, depth })
+  }
+}
+
+fn corners_touching(part: Block, other: Block) -> List<(Vec2, Vec2, F32)> {
+  part.corners().filter_map(corner => {
+    gap = other.gap_to(corner)
+    depth = part.radius - gap.distance
+    if depth > -margin {
+      some((corner - gap.normal * part.radius, gap.normal, depth))
+    } else {
+      none
+    }
+  })
+}
+
+// Whether this is a place where another toy is underneath the given one.
+pub fn Contact.props_up(self, body: Size) -> Bool {
+  :body(other) = @partner else return false
+  (@body == body and @normal.y > 0.3) or (other == body and @normal.y < -0.3)
+}

@@ -1,0 +1,85 @@
+// Moves the toys under gravity, and keeps them out of the scenery and each other.
+import shading { Vec2, clamp }
+import ./block { Block }
+import ./body { Body }
+import ./contacts { Contact }
+import ./units { tick_seconds }
+
+const substeps = 3
+const passes = 6
+const friction: F32 = 0.5
+
+// A contact resists rolling as if it were this many meters wide, so that a ball comes to rest.
+const rolling_width: F32 = 0.06
+
+// A contact that's being solved. The two sides should part at `parting_speed`, and `push` and `rub`
+// are the impulses that have been given so far, across the surface and along it.
+data Press { contact: Contact, parting_speed: F32, push: F32 = 0, rub: F32 = 0 }
+
+// Moves the bodies on by one tick, and returns the contacts that they met on the way.
+pub fn step(edit bodies: [Body], scenery: [Block]) -> List<Contact> {
+  seconds = tick_seconds / F32(substeps)
+  var met = List<Contact>()
+  for _ in 0..substeps {
+    for edit body in bodies { body.fall(seconds) }
+    found = contacts.find(bodies, scenery)
+    resolve(edit bodies, found, seconds)
+    for edit body in bodies { body.move(seconds) }
+    met.extend(found)
+  }
+
+  met
+}
+
+fn resolve(edit bodies: [Body], found: [Contact], seconds: F32) {
+  var presses =
+    found.map(contact => Press { contact, parting_speed: parting_speed(bodies, contact, seconds) })
+  for _ in 0..passes {
+    for edit press in presses { press.relax(edit bodies) }
+  }
+
+  for press in presses {
+    edit body = bodies[press.contact.body]
+    most = press.push * rolling_width / body.inertia()
+    body.spin -= clamp(body.spin, -most, most)
+  }
+}
+
+// A hard knock bounces. Otherwise a gap may close, and an overlap is eased apart.
+fn parting_speed(bodies: [Body], contact: Contact, seconds: F32) -> F32 {
+  closing = -slip(bodies, contact).dot(contact.normal)
+  if closing > 1.5 { return closing * bodies[contact.body].kind.bounce }
+  if contact.depth < 0 { contact.depth / seconds } else { clamp((contact.depth - 0.01) * 20, 0, 2) }
+}
+
+// Corrects this contact's impulses as if it were the only one. Doing that for each in turn, a few
+// times over, settles them all.
+fn Press.relax(edit self, edit bodies: [Body]) {
+  (across, along) = (@contact.normal, @contact.normal.perpendicular())
+  push = max(@push + impulse_to_reach(bodies, @contact, across, @parting_speed), 0)
+  exchange(edit bodies, @contact, across * (push - @push))
+  rub = clamp(
+    @rub + impulse_to_reach(bodies, @contact, along, 0),
+    -friction * push,
+    friction * push,
+  )
+  exchange(edit bodies, @contact, along * (rub - @rub))
+  (@push, @rub) = (push, rub)
+}
+
+// How fast the body is moving past its partner at the contact.
+fn slip(bodies: [Body], contact: Contact) -> Vec2 {
+  own = bodies[contact.body].velocity_at(contact.at)
+  if contact.partner is :body(other) { own - bodies[other].velocity_at(contact.at) } else { own }
+}
+
+fn impulse_to_reach(bodies: [Body], contact: Contact, toward: Vec2, speed: F32) -> F32 {
+  var give = bodies[contact.body].give_at(contact.at, toward)
+  if contact.partner is :body(other) { give += bodies[other].give_at(contact.at, toward) }
+  (speed - slip(bodies, contact).dot(toward)) / give
+}
+
+fn exchange(edit bodies: [Body], contact: Contact, impulse: Vec2) {
+  bodies[contact.body].shove(contact.at, impulse)
+  if contact.partner is :body(other) { bodies[other].shove(contact.at, impulse * -1) }
+}

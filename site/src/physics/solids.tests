@@ -1,0 +1,35 @@
+import shading { abs, direction, vec2 }
+import ./kinds { Kind }
+
+const floor = Block.box(0, -2, 200, 4, 0)
+
+fn run_for(edit bodies: [Body], seconds: Int) {
+  for _ in 0..seconds * 60 { _ = step(edit bodies, [floor]) }
+}
+
+test "every kind of toy falls at the same rate, however it spins" {
+  var bodies = [Body { ..Body(each(Kind.all), vec2(0, 50)), velocity: vec2(5, 0), spin: 9 }]
+  run_for(edit bodies, 2)
+  expect abs(bodies[0].velocity.y + 18) < 0.001 and abs(bodies[0].at.y - 32) < 0.1
+}
+
+test "a toy that's dropped at any angle comes to rest on the floor" {
+  var bodies = [Body { ..Body(each(Kind.all), vec2(0, 14)), facing: direction(F32(each(0..6))) }]
+  run_for(edit bodies, 12)
+  lowest = bodies[0].placed_blocks().map(part => part.center.y - part.extent().y).min()
+  expect bodies[0].is_still() and lowest is some(y) and abs(y) < 0.02
+}
+
+test "a ball that's put on a piano is propped up by it, and not the other way around" {
+  var bodies = [Body.on_road(:piano, 0), Body(:football, vec2(0, 3))]
+  run_for(edit bodies, 3)
+  met = step(edit bodies, [floor])
+  expect abs(bodies[1].at.y - 2.62) < 0.03
+  expect met.any(contact => contact.props_up(1)) and not met.any(contact => contact.props_up(0))
+}
+
+test "a shove off the center twists a toy as well as moving it" {
+  var bin = Body(:bin, vec2(0, 5))
+  bin.shove(vec2(0.5, 4), vec2(0, 380))
+  expect bin.velocity == vec2(0, 1) and bin.spin > 0
+}
