@@ -4,9 +4,10 @@ import ./block { Block, Gap, unrotate }
 import ./kinds { Kind }
 import ./units { gravity }
 
-// The part of its sideways speed, and of its spin, that a toy loses to the air in a second.
-const sideways_drag: F32 = 0.35
-const spin_drag: F32 = 0.8
+// How quickly the air takes a toy's sideways speed, and its spin. With much less drag than this, a
+// toy swings wider and wider in a jet until it falls out.
+const sideways_drag: F32 = 2.2
+const spin_drag: F32 = 1.5
 
 // No part of the body is farther than `reach` from `at`, which is its center of mass.
 pub data Body {

@@ -4,13 +4,13 @@ import ./block { Block }
 // A mass is counted in drops. `curl` is the sine of the angle through which water follows a toy
 // before it lets go, so the rounder the toy, the better a jet holds on to it.
 pub table Kind | label: Str     | mass: F32 | curl: F32 | bounce: F32 {
-  beach_ball   | "Beach ball"   | 150       | 0.85      | 0.4
-  football     | "Football"     | 210       | 0.85      | 0.35
-  bowling_ball | "Bowling ball" | 520       | 0.85      | 0.1
-  duck         | "Rubber duck"  | 260       | 0.7       | 0.3
-  bin          | "Bin"          | 380       | 0.6       | 0.15
-  piano        | "Piano"        | 720       | 0.5       | 0.05
-  car          | "Car"          | 1500      | 0.5       | 0.1
+  beach_ball   | "Beach ball"   | 260       | 0.95      | 0.4
+  football     | "Football"     | 300       | 0.95      | 0.35
+  bowling_ball | "Bowling ball" | 640       | 0.95      | 0.1
+  duck         | "Rubber duck"  | 400       | 0.9       | 0.3
+  bin          | "Bin"          | 420       | 0.85      | 0.15
+  piano        | "Piano"        | 720       | 0.8       | 0.05
+  car          | "Car"          | 1300      | 0.8       | 0.1
 }
 
 // The blocks are placed around the toy's center of mass.
@@ -19,7 +19,7 @@ pub fn Kind.blocks(self) -> List<Block> {
     :beach_ball => [Block.ball(0, 0, 0.95)]
     :football => [Block.ball(0, 0, 0.72)]
     :bowling_ball => [Block.ball(0, 0, 0.68)]
-    :duck => [Block.box(0, -0.1, 1.9, 1.2, 0.58), Block.ball(0.45, 0.7, 0.46)]
+    :duck => [Block.box(0, -0.05, 1.9, 1.3, 0.63), Block.ball(0.35, 0.7, 0.5)]
     :bin => [Block.box(0, 0.15, 1.4, 1.8, 0.22)]
     :piano => [Block.box(0, 0.1, 2.3, 1.9, 0.14)]
     :car => [

@@ -1,0 +1,89 @@
+// The jets that rise from the main's holes.
+import shading { Vec2, clamp, cos, mix, random, sin, sqrt, vec2 }
+import ../rules/water_main { Main, supply }
+import ./drop { Drop }
+import ./units { gravity, tick_seconds }
+
+// A jet's lean is in radians from upright, and is positive to the right.
+pub const most_lean: F32 = 0.5
+
+// These are in radians a second. A jet with a toy on it swings gently, so that the toy can follow.
+const free_swing: F32 = 0.9
+const laden_swing: F32 = 0.07
+
+const hole_width: F32 = 0.85
+
+// A jet's `lean` swings toward its `aim`.
+pub data Jet { x: F32, lean: F32 = 0, aim: F32 = 0 }
+
+// `head` is how high the water rises now. It takes a moment to catch up with the main's.
+pub type Fountains { pub readonly main: Main, pub readonly jets: List<Jet>, pub readonly head: F32 }
+  claim @jets.size == @main.is_open.size
+
+pub fn Fountains.new(holes: [F32]) -> Fountains {
+  require 1 <= holes.size <= water_main.most_holes
+
+  main = Main(holes.size)
+  Fountains { main, jets: holes.map(x => Jet { x }), head: F32(main.head()) / 100 }
+}
+
+pub fn Fountains.toggle(edit self, hole: Size) {
+  if @main.is_open[hole] { @main.cover(hole) } else { @main.uncover(hole) }
+}
+
+pub fn Fountains.aim(edit self, hole: Size, lean: F32) {
+  @jets[hole].aim = clamp(lean, -most_lean, most_lean)
+}
+
+// `riders` are the places of the toys that water is touching.
+pub fn Fountains.step(edit self, riders: [Vec2]) {
+  @head = mix(@head, F32(@main.head()) / 100, 3 * tick_seconds)
+  speed = @speed()
+  for edit jet in @jets {
+    is_laden = riders.any(rider => rider.y > 1.5 and jet.distance_to(rider, speed) < 1.8)
+    swing = (if is_laden { laden_swing } else { free_swing }) * tick_seconds
+    jet.lean += clamp(jet.aim - jet.lean, -swing, swing)
+  }
+}
+
+pub fn Fountains.speed(self) -> F32 { sqrt(2 * gravity * @head) }
+
+// The drops that leave all the holes in this tick.
+pub fn Fountains.spout(self, tick: Size) -> List<Drop> {
+  claim result.size == supply
+
+  var drops = List<Drop>()
+  shares = @main.shares(tick)
+  for hole, share in shares {
+    invariant drops.size == shares[..hole].sum()
+
+    first = tick * supply + drops.size
+    drops.append(List.filled_by(share, k => @jets[hole].drop(@speed(), first + k)))
+  }
+
+  drops
+}
+
+pub fn heading(lean: F32) -> Vec2 { vec2(sin(lean), cos(lean)) }
+
+// Each drop starts a random part of a tick's flight down the hole, so that the jet has no gaps.
+fn Jet.drop(self, speed: F32, serial: Int) -> Drop {
+  seed = serial * 5
+  across = random(seed) - 0.5
+  velocity = heading(@lean + across * 0.04 + (random(seed + 1) - 0.5) * 0.035) * speed
+    * mix(0.97, 1.03, random(seed + 2))
+  at = vec2(@x + across * hole_width, 0) - velocity * tick_seconds * random(seed + 3)
+  Drop { at, velocity, luck: random(seed + 4) }
+}
+
+// Where the middle of the jet is, some seconds after it left the hole.
+pub fn Jet.place_after(self, seconds: F32, speed: F32) -> Vec2 {
+  vec2(@x, -gravity * seconds * seconds / 2) + heading(@lean) * speed * seconds
+}
+
+// How far a point is from the rising part of the jet, measured level, or else from its top.
+pub fn Jet.distance_to(self, point: Vec2, speed: F32) -> F32 {
+  climb = speed * cos(@lean)
+  seconds = (climb - sqrt(max(climb * climb - 2 * gravity * max(point.y, 0), 0))) / gravity
+  (@place_after(seconds, speed) - point).length()
+}

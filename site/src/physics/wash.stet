@@ -1,0 +1,82 @@
+// What drops do to the toys that they touch. This is the only way that water lifts anything.
+//
+// Nothing here pulls a toy toward a jet. A drop that strikes a toy runs around it, and leaves bent
+// toward the far side. The toy gets the opposite of every change in the drop's momentum, so it's
+// drawn toward the side that the most water passes.
+import shading { Vec2, fract, mix }
+import ./block { side_of }
+import ./body { Body }
+import ./drop { Drop, radius }
+
+// The part of its speed over a toy that a drop loses in a tick.
+const drag: F32 = 0.008
+
+// A drop that's slower than this drips off.
+const dripping_speed: F32 = 1.0
+
+pub spec fn touches(drop: Drop, body: Body) -> Bool { body.gap_to(drop.at).distance < 0.2 }
+
+// Lets each drop that touches the body shove it, and returns how many did.
+pub fn wash(edit body: Body, edit drops: [Drop]) -> Size {
+  claim if every drop in old drops { not touches(drop, old body) } { result == 0 }
+  claim if result == 0 { identical(body, old body) }
+
+  var touching = 0
+  for k in 0..drops.size {
+    invariant if touching == 0 { identical(body, old body) and identical(drops, old drops) }
+    invariant if every drop in old drops { not touches(drop, old body) } { touching == 0 }
+
+    if meet(edit body, edit drops[k]) { touching += 1 }
+  }
+
+  touching
+}
+
+fn meet(edit body: Body, edit drop: Drop) -> Bool {
+  claim if result {
+    touches(old drop, old body)
+  } else {
+    identical(body, old body) and identical(drop, old drop)
+  }
+
+  if (drop.at - body.at).length_squared() > (body.reach + radius).powi(2) { return false }
+  gap = body.gap_to(drop.at)
+  if not (gap.distance < radius) { return false }
+
+  if gap.distance < 0 or drop.phase == :slipping { drop.at -= gap.normal * gap.distance }
+  strike(edit body, edit drop, gap.normal)
+  true
+}
+
+// The surface stops a drop from going into it, holds on to one that clings, and drags on both.
+fn strike(edit body: Body, edit drop: Drop, normal: Vec2) {
+  arriving = drop.velocity - body.velocity_at(drop.at)
+  if drop.phase == :jet { drop.stream = arriving.normalize_or_zero() }
+  clings = drop.phase != :spray
+    and arriving.length() > dripping_speed
+    and not has_come_around(drop, arriving, normal, body.kind.curl)
+  if clings { drop.phase = :clinging } else { drop.break_up() }
+
+  outward = arriving.dot(normal)
+  along = arriving - normal * outward
+  lost = normal * (if clings { outward } else { min(outward, 0) }) + along * drag
+  drop.velocity -= lost
+  body.shove(drop.at, lost)
+  if clings { squeeze(edit body, edit drop, along, arriving.length()) }
+}
+
+// The water behind a drop squeezes it on along the surface, at nearly the speed that it had. That's
+// pressure and not friction, so it doesn't twist the toy.
+fn squeeze(edit body: Body, edit drop: Drop, along: Vec2, speed: F32) {
+  regained =
+    along.normalize_or_zero() * (speed - along.length()) * mix(0.45, 0.85, fract(drop.luck * 37))
+  drop.velocity += regained
+  body.velocity -= regained / body.kind.mass
+}
+
+// A drop lets go once the toy has turned it far enough across its stream.
+fn has_come_around(drop: Drop, arriving: Vec2, normal: Vec2, curl: F32) -> Bool {
+  way_around = side_of(normal.cross(arriving))
+  turned = drop.stream.cross(arriving.normalize_or_zero()) * way_around
+  turned > curl * mix(0.75, 1, drop.luck) or (turned > 0 and arriving.dot(drop.stream) < 0)
+}
