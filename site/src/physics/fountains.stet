@@ -35,7 +35,7 @@ pub fn Fountains.aim(edit self, hole: Size, lean: F32) {
   @jets[hole].aim = clamp(lean, -most_lean, most_lean)
 }
 
-// `riders` are the places of the toys that water is touching.
+// `riders` are the places of the toys that a jet may be carrying.
 pub fn Fountains.step(edit self, riders: [Vec2]) {
   @head = mix(@head, F32(@main.head()) / 100, 3 * tick_seconds)
   speed = @speed()

@@ -1,0 +1,143 @@
+// One street in play: its water, its toys and their deliveries.
+import shading { Vec2, abs }
+import ../physics/block { Block }
+import ../physics/body { Body }
+import ../physics/contacts { Contact }
+import ../physics/drop { Drop, fly }
+import ../physics/fountains { Fountains }
+import ../physics/solids
+import ../physics/wash { wash }
+import ../rules/delivery { Delivery, Sighting }
+import ../rules/water_main
+import ./gutter
+import ./streets { Errand, Street, half_length }
+
+// A toy that's been stuck somewhere for this long is put back on the road.
+const patience_ticks = 240
+
+// What a block of the scenery is part of.
+type Surface = road | end_wall | house(Size)
+
+// All that's known of a toy besides its body.
+pub data Toy {
+  errand: Errand,
+  delivery: Delivery = Delivery(),
+  drops_touching: Size = 0,
+  stranded_ticks: Int = 0,
+}
+
+// `bodies[k]` is the body of `toys[k]`, and `surfaces[k]` says what `scenery[k]` is.
+pub type World {
+  pub readonly street: Street,
+  pub fountains: Fountains,
+  pub readonly drops: List<Drop> = [],
+  pub readonly bodies: List<Body> = [],
+  pub readonly toys: List<Toy> = [],
+  pub readonly tick: Size = 0,
+  scenery: List<Block>,
+  surfaces: List<Surface>,
+}
+
+pub fn World.new(street: Street) -> World {
+  var scenery: List<Block> = [Block.box(0, -5, half_length * 4, 10, 0), end_wall(-1), end_wall(1)]
+  var surfaces: List<Surface> = [:road, :end_wall, :end_wall]
+  for k, house in street.houses {
+    for part in house.blocks() {
+      scenery.push(part)
+      surfaces.push(:house(k))
+    }
+  }
+
+  var world = World { street, fountains: Fountains(street.holes), scenery, surfaces }
+  for errand in street.errands { world.add(errand, Body.on_road(errand.kind, errand.x)) }
+  world
+}
+
+fn end_wall(side: F32) -> Block { Block.box(side * (half_length + 5), 0, 10, 200, 0) }
+
+fn World.add(edit self, errand: Errand, body: Body) {
+  @bodies.push(body)
+  @toys.push(Toy { errand })
+}
+
+pub fn World.step(edit self) {
+  @tick += 1
+  @swing_jets()
+  @pour()
+
+  // The road is left out, since drops start below it.
+  fly(edit @drops, @scenery[1..])
+  for k in 0..@bodies.size { @toys[k].drops_touching = wash(edit @bodies[k], edit @drops) }
+  met = solids.step(edit @bodies, @scenery)
+  for k in 0..@bodies.size { @look_after(k, met) }
+}
+
+fn World.swing_jets(edit self) {
+  var riders = List<Vec2>()
+  for k, toy in @toys {
+    if not toy.delivery.is_done { riders.push(@bodies[k].at) }
+  }
+
+  @fountains.step(riders)
+}
+
+fn World.pour(edit self) {
+  claim @drops.size == old @drops.size + water_main.supply
+
+  @drops.append(@fountains.spout(@tick))
+}
+
+fn World.look_after(edit self, k: Size, met: [Contact]) {
+  seen = @sighting(k, met)
+  @toys[k].delivery.watch(seen)
+
+  is_on_road = met.any(contact => @stands_on(k, :road, contact))
+  drain = if is_on_road { gutter.drain_for(@street, @bodies[k].at.x) } else { none }
+  if drain is some(x) { gutter.sweep(edit @bodies[k], x) }
+
+  is_stranded = drain is none and @is_lodged(k, seen, met)
+  @toys[k].stranded_ticks = if is_stranded { @toys[k].stranded_ticks + 1 } else { 0 }
+  if @toys[k].stranded_ticks >= patience_ticks { @put_back(k) }
+}
+
+// Whether a toy has stopped somewhere that it can't be delivered.
+fn World.is_lodged(self, k: Size, seen: Sighting, met: [Contact]) -> Bool {
+  if @toys[k].delivery.is_done or @bodies[k].velocity.length() > 0.5 { return false }
+  if seen.is_propped { return seen.is_still }
+  is_settling = seen.is_in_place and seen.touches_roof
+  not is_settling and met.any(contact => contact.body == k and contact.partner is :scenery(_))
+}
+
+fn World.sighting(self, k: Size, met: [Contact]) -> Sighting {
+  roof = @toys[k].errand.roof
+  Sighting {
+    is_in_place: roof is some(own) and @street.houses[own].has_on_top(@bodies[k]),
+    touches_roof: roof is some(own) and met.any(contact => @stands_on(k, :house(own), contact)),
+    is_still: @bodies[k].is_still(),
+    is_propped: met.any(contact => contact.props_up(k)),
+    drops_touching: @toys[k].drops_touching,
+  }
+}
+
+fn World.stands_on(self, k: Size, surface: Surface, contact: Contact) -> Bool {
+  contact.body == k
+    and contact.normal.y > 0.5
+    and contact.partner is :scenery(part)
+    and @surfaces[part] == surface
+}
+
+// The toy goes to the free hole that's nearest to where it started, or waits for one.
+fn World.put_back(edit self, k: Size) {
+  errand = @toys[k].errand
+  places = @street.holes.map(x => Body.on_road(errand.kind, x)).filter(body => @has_room_for(body))
+  @bodies[k] = places.min_by(body => abs(body.at.x - errand.x)) else return
+}
+
+fn World.has_room_for(self, body: Body) -> Bool {
+  @bodies.all(other => (other.at - body.at).length() > other.reach + body.reach)
+}
+
+pub fn World.is_finished(self) -> Bool {
+  not @street.errands.is_empty()
+    and @toys.all(toy => toy.errand.roof is none or toy.delivery.is_done)
+}

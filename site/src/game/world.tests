@@ -1,0 +1,105 @@
+import shading { vec2 }
+import ../physics/kinds
+
+fn run_for(edit world: World, seconds: Int) {
+  for _ in 0..seconds * 60 { world.step() }
+}
+
+// Puddle Lane, with the beach ball moved to somewhere else.
+fn with_ball_at(x: F32, y: F32) -> World {
+  var world = World(streets.all[0])
+  world.bodies[0].at = vec2(x, y)
+  world
+}
+
+test "left alone, the balls ride their jets and nothing is delivered" {
+  var world = World(streets.all[0])
+  run_for(edit world, 30)
+  expect world.bodies.all(body => body.at.y > 6) and not world.toys.any(toy => toy.delivery.is_done)
+  expect world.drops.size <= water_main.supply * drop.lifetime
+}
+
+test "leaning the outer jets is enough to finish the first street" {
+  var world = World(streets.all[0])
+  run_for(edit world, each(4, 7))
+  lean: F32 = each(0.25, 0.5)
+  world.fountains.aim(0, -lean)
+  world.fountains.aim(2, lean)
+  run_for(edit world, 9)
+  for hole in [0, 2] { world.fountains.toggle(hole) }
+  run_for(edit world, 8)
+  expect world.is_finished()
+}
+
+test "a ball that's set on its own roof is delivered once it has rested" {
+  var world = with_ball_at(11, 4.2)
+  run_for(edit world, 1)
+  expect not world.toys[0].delivery.is_done
+  run_for(edit world, 1)
+  expect world.toys[0].delivery.is_done and not world.is_finished()
+}
+
+test "a ball isn't delivered while a jet plays on it" {
+  var world = with_ball_at(0, 1)
+  world.fountains.aim(2, 0.17)
+  run_for(edit world, 4)
+  world.bodies[0] = Body(:beach_ball, vec2(12.2, 4.15))
+  for _ in 0..300 {
+    world.step()
+    if world.toys[0].drops_touching > 0 { expect world.toys[0].delivery.rested_ticks == 0 }
+  }
+
+  expect not world.toys[0].delivery.is_done
+  world.fountains.toggle(2)
+  run_for(edit world, 7)
+  expect world.toys[0].delivery.is_done
+}
+
+test "a ball on the wrong roof isn't delivered, and is put back on the road" {
+  var world = with_ball_at(-11, 5.6)
+  world.fountains.toggle(2)
+  for _ in 0..300 {
+    world.step()
+    expect not world.toys[0].delivery.is_done
+  }
+
+  expect abs(world.bodies[0].at.x - 5) < 0.1 and world.bodies[0].at.y < 1
+}
+
+test "a ball that sits on another toy isn't delivered" {
+  var world = with_ball_at(10, 5.6)
+  world.add(
+    Errand { kind: :bin, x: 0, roof: none },
+    Body { ..Body(:bin, vec2(10, 3.9)), facing: vec2(0, 1) },
+  )
+  run_for(edit world, 3)
+  expect world.bodies[0].is_still() and not world.toys[0].delivery.is_done
+}
+
+test "the gutter washes any fallen toy back to a hole, along the road" {
+  kind = each(kinds.Kind.all)
+  var world = World(Street { ..streets.all[0], errands: [Errand { kind, x: 2, roof: 1 }] })
+  world.fountains.toggle(1)
+  start = world.bodies[0].at.y
+  for _ in 0..240 {
+    world.step()
+    expect world.bodies[0].at.y < start + 0.2
+  }
+
+  expect abs(world.bodies[0].at.x) < 0.3
+}
+
+test "in each tick that no drop touches a ball in the air, it falls freely" {
+  var world = World(streets.all[0]), dry_ticks = 0
+  run_for(edit world, 3)
+  world.fountains.toggle(2)
+  while world.bodies[0].at.y > 2 {
+    before = world.bodies[0].velocity.y
+    world.step()
+    if world.toys[0].drops_touching > 0 { continue }
+    dry_ticks += 1
+    expect abs(world.bodies[0].velocity.y - (before - 0.15)) < 0.0001
+  }
+
+  expect dry_ticks > 0
+}
