@@ -1,0 +1,70 @@
+import shading { vec2 }
+import test_tabs { BrowserTab, css, open_blank_tab, open_tab, wait }
+import ./art/framing
+
+with test_tabs
+
+const width = 800
+const height = 500
+
+// What a pixel looks like, roughly.
+type Hue = red | yellow | green | blue | white | dark | other
+
+fn open_game() -> BrowserTab {
+  tab = open_blank_tab()
+  tab.add_gpu()
+  tab.resize(width, height)
+  tab.visit("/")
+  tab.set_frame_rate(15)
+  play_for(tab, 100ms)
+  tab
+}
+
+// The tests' GPU is slow, so only the last frames are drawn.
+fn play_for(tab: BrowserTab, time: Duration) {
+  tab.set_gpu_drawing(false)
+  wait(time)
+  tab.set_gpu_drawing(true)
+  wait(140ms)
+}
+
+fn on_canvas(x: F32, y: F32) -> (F64, F64) {
+  place = framing.to_window(F32(width) / F32(height), vec2(x, y))
+  (F64(place.x) * width, F64(place.y) * height)
+}
+
+fn hue_at(tab: BrowserTab, x: F32, y: F32) -> Hue {
+  (across, down) = on_canvas(x, y)
+  color = tab.color_at(css("canvas"), across, down)
+  (r, g, b) = (Int(color.r), Int(color.g), Int(color.b))
+  if max(r, max(g, b)) < 80 { return :dark }
+  if min(r, min(g, b)) > 195 { return :white }
+  if r > 170 and g > 150 and b < g - 60 { return :yellow }
+  if r > max(g, b) + 70 { return :red }
+  if b > r + 50 and b > g { return :blue }
+  if g > r + 25 and g > b { :green } else { :other }
+}
+
+// How many of 20 places up a line look like water.
+fn wetness(tab: BrowserTab, x: F32, from: F32, to: F32) -> Int {
+  List
+    .filled_by(20, k => hue_at(tab, x, from + (to - from) * F32(k) / 20))
+    .count(hue => hue is :blue | :white)
+}
+
+test "a browser with no GPU is told so" {
+  tab = open_tab("/")
+  wait(100ms)
+  expect tab.is_visible("This page needs a browser with WebGPU.")
+}
+
+test "water runs along the main, and up from each hole" {
+  set_time_limit(120s)
+  tab = open_game()
+  play_for(tab, 1s)
+  expect not tab.is_visible("This page needs a browser with WebGPU.")
+  expect hue_at(tab, -10, -3.3) == :blue and hue_at(tab, -10, -2) != :blue
+  expect hue_at(tab, -8.3, 13.6) == :yellow and hue_at(tab, 2.5, 18.5) == :blue
+  for x in [F32(-5), 0, 5] { expect wetness(tab, x, 0.4, 2) > 16 }
+  expect wetness(tab, 2, -1, 0.5) < 5
+}

@@ -1,0 +1,34 @@
+// Draws a frame: the street from far to near, and then the water over it.
+import browser
+import graphics { Frame, RenderPass }
+import shading { black, transparent, vec2 }
+import ../game/world { World }
+import ../physics/units { tick_seconds }
+import ./framing
+import ./ground
+import ./light { Light }
+import ./sky
+import ./water
+
+pub fn draw(canvas: HTMLCanvasElement, world: World) {
+  var frame = Frame.new(canvas)
+  camera = framing.camera_for(F32(frame.width) / F32(frame.height))
+  light = Light(world.street.hour, F32(world.tick) * tick_seconds, camera.size.x / F32(frame.width))
+
+  street = frame.render_to_texture(frame.width, frame.height, transparent, (edit pass) => {
+    pass.camera = camera
+    draw_street(edit pass, world, light)
+  })
+
+  drops = water.render(edit frame, camera, world.drops, light)
+  meter = vec2(1, 1) / camera.size
+  frame.render_to_screen(black, (edit pass) => {
+    pass.camera = camera
+    pass.fill(pixel => water.over(street, drops, pixel.uv, meter, light))
+  })
+}
+
+fn draw_street(edit pass: RenderPass, world: World, light: Light) {
+  sky.draw(edit pass, light)
+  ground.draw(edit pass, world.fountains, light)
+}

@@ -1,0 +1,48 @@
+// The page's state, and the loop that steps the world 60 times a second and draws it.
+import browser
+import gpu
+import graphics
+import ./art/scene
+import ./game/streets
+import ./game/world { World }
+import ./physics/units { ticks_per_second }
+
+const most_pixels = 2_600_000
+
+// A hidden tab gets no frames, so the time that one frame can make up for is limited.
+const most_ticks_a_frame = 4.25
+
+pub var has_gpu: Bool? = none
+
+// A browser may take its GPU away, as after a long sleep, and then have none for a while.
+task find_gpu {
+  loop {
+    @has_gpu = await gpu.start()
+    if @has_gpu == true {
+      await gpu.lost()
+      @has_gpu = none
+    }
+
+    await sleep(2s)
+  }
+}
+
+// The world keeps nothing on the GPU, so it only pauses while that's away.
+pub fn run(canvas: HTMLCanvasElement) {
+  var world = World(streets.all[0])
+  var last_frame = await Window.next_frame(), ticks_due = 0.25
+  loop {
+    now = await Window.next_frame()
+    ticks_due = min(ticks_due + (now - last_frame) / 1000 * ticks_per_second, most_ticks_a_frame)
+    last_frame = now
+    if @has_gpu != true { continue }
+
+    while ticks_due >= 1 {
+      world.step()
+      ticks_due -= 1
+    }
+
+    graphics.resize_to_display(canvas, most_pixels)
+    scene.draw(canvas, world)
+  }
+}
