@@ -70,8 +70,7 @@ fn Drop.splash(edit self, normal: Vec2) {
   @ticks_left = min(@ticks_left, splash_ticks)
 }
 
-// Spray soon thins into mist, and sooner at each touch, so that it never pools on top of a toy.
+// Spray soon thins into mist.
 pub fn Drop.break_up(edit self) {
-  @ticks_left = if @phase == :spray { @ticks_left * 3 / 4 } else { min(@ticks_left, spray_ticks) }
-  @phase = :spray
+  (@phase, @ticks_left) = (:spray, min(@ticks_left, spray_ticks))
 }

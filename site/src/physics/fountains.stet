@@ -7,9 +7,8 @@ import ./units { gravity, tick_seconds }
 // A jet's lean is in radians from upright, and is positive to the right.
 pub const most_lean: F32 = 0.5
 
-// These are in radians a second. A jet with a toy on it swings gently, so that the toy can follow.
+// This is in radians a second.
 const free_swing: F32 = 0.9
-const laden_swing: F32 = 0.07
 
 const hole_width: F32 = 0.85
 
@@ -38,7 +37,9 @@ pub fn Fountains.aim(edit self, hole: Size, lean: F32) {
 // `riders` are the places of the toys that a jet may be carrying.
 pub fn Fountains.step(edit self, riders: [Vec2]) {
   @head = mix(@head, F32(@main.head()) / 100, 3 * tick_seconds)
-  speed = @speed()
+
+  // A jet with a toy on it swings gently, and a tall one most of all, so that the toy can follow.
+  (speed, laden_swing) = (@speed(), 0.66 / @head)
   for edit jet in @jets {
     is_laden = riders.any(rider => rider.y > 1.5 and jet.distance_to(rider, speed) < 1.8)
     swing = (if is_laden { laden_swing } else { free_swing }) * tick_seconds

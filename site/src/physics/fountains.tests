@@ -29,5 +29,5 @@ test "only a jet with a toy on it swings gently" {
   var fountains = Fountains([-5, 5])
   for hole in 0..2 { fountains.aim(hole, 0.4) }
   for _ in 0..30 { fountains.step([vec2(5, 6)]) }
-  expect fountains.jets[0].lean > 0.39 and 0.03 < fountains.jets[1].lean < 0.04
+  expect fountains.jets[0].lean > 0.39 and 0.02 < fountains.jets[1].lean < 0.03
 }

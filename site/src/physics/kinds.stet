@@ -4,13 +4,13 @@ import ./block { Block }
 // A mass is counted in drops. `curl` is the sine of the angle through which water follows a toy
 // before it lets go, so the rounder the toy, the better a jet holds on to it.
 pub table Kind | label: Str     | mass: F32 | curl: F32 | bounce: F32 {
-  beach_ball   | "Beach ball"   | 260       | 0.95      | 0.4
-  football     | "Football"     | 300       | 0.95      | 0.35
-  bowling_ball | "Bowling ball" | 640       | 0.95      | 0.1
-  duck         | "Rubber duck"  | 400       | 0.9       | 0.3
-  bin          | "Bin"          | 420       | 0.85      | 0.15
-  piano        | "Piano"        | 720       | 0.8       | 0.05
-  car          | "Car"          | 1300      | 0.8       | 0.1
+  beach_ball   | "Beach ball"   | 220       | 0.95      | 0.4
+  football     | "Football"     | 235       | 0.95      | 0.35
+  bowling_ball | "Bowling ball" | 520       | 0.95      | 0.1
+  duck         | "Rubber duck"  | 320       | 0.9       | 0.3
+  bin          | "Bin"          | 330       | 0.85      | 0.15
+  piano        | "Piano"        | 540       | 0.8       | 0.05
+  car          | "Car"          | 860       | 0.8       | 0.1
 }
 
 // The blocks are placed around the toy's center of mass.

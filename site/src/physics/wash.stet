@@ -48,7 +48,7 @@ fn meet(edit body: Body, edit drop: Drop) -> Bool {
   true
 }
 
-// The surface stops a drop from going into it, holds on to one that clings, and drags on both.
+// The surface holds on to a drop that clings, throws off one that doesn't, and drags on both.
 fn strike(edit body: Body, edit drop: Drop, normal: Vec2) {
   arriving = drop.velocity - body.velocity_at(drop.at)
   if drop.phase == :jet { drop.stream = arriving.normalize_or_zero() }
@@ -57,9 +57,13 @@ fn strike(edit body: Body, edit drop: Drop, normal: Vec2) {
     and not has_come_around(drop, arriving, normal, body.kind.curl)
   if clings { drop.phase = :clinging } else { drop.break_up() }
 
+  // Water that has stopped drains away, or it would pool on top of the toy and weigh it down.
+  if arriving.length() < dripping_speed { drop.ticks_left /= 2 }
+
   outward = arriving.dot(normal)
   along = arriving - normal * outward
-  lost = normal * (if clings { outward } else { min(outward, 0) }) + along * drag
+  leaving = if clings { 0 } else { max(outward, mix(0.3, 2, fract(drop.luck * 53))) }
+  lost = normal * (outward - leaving) + along * drag
   drop.velocity -= lost
   body.shove(drop.at, lost)
   if clings { squeeze(edit body, edit drop, along, arriving.length()) }
