@@ -1,4 +1,4 @@
-import shading { vec2 }
+import shading { direction, vec2 }
 import test_tabs { BrowserTab, css, open_blank_tab, open_tab, wait }
 import ./art/framing
 
@@ -67,4 +67,25 @@ test "water runs along the main, and up from each hole" {
   expect hue_at(tab, -8.3, 13.6) == :yellow and hue_at(tab, 2.5, 18.5) == :blue
   for x in [F32(-5), 0, 5] { expect wetness(tab, x, 0.4, 2) > 16 }
   expect wetness(tab, 2, -1, 0.5) < 5
+}
+
+// The hues on a ring around a place.
+fn hues_around(tab: BrowserTab, x: F32, y: F32, radius: F32) -> List<Hue> {
+  List.filled_by(12, k => {
+    at = vec2(x, y) + direction(F32(k) * 0.52) * radius
+    hue_at(tab, at.x, at.y)
+  })
+}
+
+fn shows_beach_ball(tab: BrowserTab, x: F32, y: F32) -> Bool {
+  hues = hues_around(tab, x, y, 0.55)
+  hues.has(:red) and hues.has(:yellow)
+}
+
+test "the balls ride on their jets" {
+  set_time_limit(120s)
+  tab = open_game()
+  play_for(tab, 6s)
+  expect shows_beach_ball(tab, 5, 7.7) and not shows_beach_ball(tab, -5, 7.7)
+  expect (hues_around(tab, -5, 7.7, 0.15) + hues_around(tab, -5, 7.7, 0.55)).has(:dark)
 }

@@ -8,6 +8,7 @@ import ./framing
 import ./ground
 import ./light { Light }
 import ./sky
+import ./toys
 import ./water
 
 pub fn draw(canvas: HTMLCanvasElement, world: World) {
@@ -31,4 +32,5 @@ pub fn draw(canvas: HTMLCanvasElement, world: World) {
 fn draw_street(edit pass: RenderPass, world: World, light: Light) {
   sky.draw(edit pass, light)
   ground.draw(edit pass, world.fountains, light)
+  toys.draw(edit pass, world.bodies, light)
 }
