@@ -89,3 +89,11 @@ test "the balls ride on their jets" {
   expect shows_beach_ball(tab, 5, 7.7) and not shows_beach_ball(tab, -5, 7.7)
   expect (hues_around(tab, -5, 7.7, 0.15) + hues_around(tab, -5, 7.7, 0.55)).has(:dark)
 }
+
+test "the houses stand between the books, and each marked roof shows its own toy" {
+  set_time_limit(120s)
+  tab = open_game()
+  expect hue_at(tab, -18.8, 8) == :green and hue_at(tab, 18.8, 5) == :red
+  expect hue_at(tab, 11.5, 0.7) == :red and hue_at(tab, -15.7, 7.8) == :yellow
+  expect shows_beach_ball(tab, 10.3, 6.9) and not shows_beach_ball(tab, -10.3, 8.3)
+}

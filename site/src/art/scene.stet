@@ -4,9 +4,12 @@ import graphics { Frame, RenderPass }
 import shading { black, transparent, vec2 }
 import ../game/world { World }
 import ../physics/units { tick_seconds }
+import ./books
 import ./framing
 import ./ground
+import ./houses
 import ./light { Light }
+import ./signs
 import ./sky
 import ./toys
 import ./water
@@ -32,5 +35,8 @@ pub fn draw(canvas: HTMLCanvasElement, world: World) {
 fn draw_street(edit pass: RenderPass, world: World, light: Light) {
   sky.draw(edit pass, light)
   ground.draw(edit pass, world.fountains, light)
+  books.draw(edit pass, light)
+  houses.draw(edit pass, houses.in_front(world.street), light)
+  signs.draw(edit pass, world, light)
   toys.draw(edit pass, world.bodies, light)
 }
