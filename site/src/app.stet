@@ -1,14 +1,40 @@
-// The page.
+// The page: the picture, and the controls that lie over it.
 import browser
+import shading { Vec2, vec2 }
+import widgets/shortcuts
+import widgets/tooltips
+import ./art/framing
 import ./play
+import ./views/keys
+import ./views/valves { Valves }
+
+fn place_of(event: PointerEvent) -> Vec2 {
+  size = vec2(F32(max(event.width, 1)), F32(max(event.height, 1)))
+  framing.to_world(size.x / size.y, vec2(F32(event.x), F32(event.y)) / size)
+}
 
 view Page() {
-  <main>
+  var listener = shortcuts.Listener()
+  live commands = keys.commands(play.status.holes.size)
+
+  <main
+    class="light"
+    on.keydown={if @listener.press(event, @commands) is some(order) { play.give(order) }}
+  >
     <canvas
       role="img"
       aria-label="A toy street, where jets from a burst water main hold toys in the air."
       on.mount={await play.run(element)}
+      on.pointerdown={if event.button == 0 { play.make(:press(event.id, place_of(event))) }}
+      on.pointermove={play.make(:point(event.id, place_of(event)))}
+      on.pointerup={play.make(:release(event.id))}
+      on.pointercancel={play.make(:cancel(event.id))}
     ></canvas>
-    if play.has_gpu == false { <p role="alert">"This page needs a browser with WebGPU."</p> }
+    if play.has_gpu == false {
+      <p class="panel notice" role="alert">"This page needs a browser with WebGPU."</p>
+    } else {
+      <Valves/>
+    }
+    <tooltips.Tooltips/>
   </main>
 }

@@ -97,3 +97,46 @@ test "the houses stand between the books, and each marked roof shows its own toy
   expect hue_at(tab, 11.5, 0.7) == :red and hue_at(tab, -15.7, 7.8) == :yellow
   expect shows_beach_ball(tab, 10.3, 6.9) and not shows_beach_ball(tab, -10.3, 8.3)
 }
+
+fn point_at(tab: BrowserTab, x: F32, y: F32) {
+  (across, down) = on_canvas(x, y)
+  tab.point_at(css("canvas"), across, down)
+}
+
+fn drag(tab: BrowserTab, from: F32, to: F32) {
+  point_at(tab, from, 3)
+  tab.pointer_down()
+  point_at(tab, to, 3)
+  tab.pointer_up()
+}
+
+test "a tap puts a lid on a hole, and the other jets lift their balls higher" {
+  set_time_limit(120s)
+  tab = open_game()
+  expect tab.texts(css(".valve")) == ["10", "10", "10"] and hue_at(tab, 0, 0.07) != :red
+  drag(tab, 0, 0)
+  play_for(tab, 9s)
+  expect tab.texts(css(".sum")) == ["15 + 0 + 15 = 30 drops a tick"]
+  expect hue_at(tab, 0, 0.07) == :red and wetness(tab, 0, 0.2, 1) < 5
+  expect shows_beach_ball(tab, 5, 10.8)
+
+  tab.set_gpu_drawing(false)
+  tab.click("Cover hole 1")
+  wait(100ms)
+  expect tab.texts(css(".valve")) == ["0", "0", "30"]
+  tab.press("3")
+  wait(100ms)
+  expect tab.texts(css(".valve")) == ["10", "10", "10"]
+}
+
+test "a drag leans a jet, and dots show its aim" {
+  set_time_limit(120s)
+  tab = open_game()
+  drag(tab, 0, 9)
+  play_for(tab, 3s)
+  expect wetness(tab, 1.1, 1.6, 2.4) > 12 and wetness(tab, -0.3, 0.6, 1) < 5
+
+  tab.press("up")
+  play_for(tab, 3s)
+  expect List.filled_by(20, k => hue_at(tab, 0, 1 + F32(k) * 0.06)).has(:yellow)
+}

@@ -3,8 +3,8 @@ import browser
 import gpu
 import graphics
 import ./art/scene
-import ./game/streets
-import ./game/world { World }
+import ./game/hands { Move }
+import ./game/session { Order, Session }
 import ./physics/units { ticks_per_second }
 
 const most_pixels = 2_600_000
@@ -13,6 +13,19 @@ const most_pixels = 2_600_000
 const most_ticks_a_frame = 4.25
 
 pub var has_gpu: Bool? = none
+pub var status = Session().status()
+
+// The window's width over its height.
+pub var aspect: F32 = 1.6
+
+// What the player has asked for since the last frame.
+var orders: List<Order> = []
+
+pub fn give(order: Order) {
+  if @has_gpu == true { @orders.push(order) }
+}
+
+pub fn make(move: Move) { give(:move(move)) }
 
 // A browser may take its GPU away, as after a long sleep, and then have none for a while.
 task find_gpu {
@@ -29,7 +42,7 @@ task find_gpu {
 
 // The world keeps nothing on the GPU, so it only pauses while that's away.
 pub fn run(canvas: HTMLCanvasElement) {
-  var world = World(streets.all[0])
+  var session = Session()
   var last_frame = await Window.next_frame(), ticks_due = 0.25
   loop {
     now = await Window.next_frame()
@@ -37,12 +50,20 @@ pub fn run(canvas: HTMLCanvasElement) {
     last_frame = now
     if @has_gpu != true { continue }
 
+    for order in replace(edit @orders, []) { session.obey(order) }
     while ticks_due >= 1 {
-      world.step()
+      session.step()
       ticks_due -= 1
     }
 
-    graphics.resize_to_display(canvas, most_pixels)
-    scene.draw(canvas, world)
+    show(canvas, session)
   }
+}
+
+fn show(canvas: HTMLCanvasElement, session: Session) {
+  graphics.resize_to_display(canvas, most_pixels)
+  @aspect = F32(max(canvas.width, 1)) / F32(max(canvas.height, 1))
+  latest = session.status()
+  if latest != @status { @status = latest }
+  scene.draw(canvas, session.world, session.hands.chosen)
 }

@@ -3,7 +3,7 @@ import shading { Camera2d, Vec2, vec2 }
 
 // This much is always in sight. A window of another shape shows more around it.
 const least_width: F32 = 39
-const lowest: F32 = -5
+const lowest: F32 = -5.4
 const highest: F32 = 19
 
 // The camera's height is negative, since the world's y runs up and the window's runs down.

@@ -7,6 +7,7 @@ import ../physics/units { tick_seconds }
 import ./books
 import ./framing
 import ./ground
+import ./guides
 import ./houses
 import ./light { Light }
 import ./signs
@@ -14,7 +15,7 @@ import ./sky
 import ./toys
 import ./water
 
-pub fn draw(canvas: HTMLCanvasElement, world: World) {
+pub fn draw(canvas: HTMLCanvasElement, world: World, chosen_hole: Size?) {
   var frame = Frame.new(canvas)
   camera = framing.camera_for(F32(frame.width) / F32(frame.height))
   light = Light(world.street.hour, F32(world.tick) * tick_seconds, camera.size.x / F32(frame.width))
@@ -29,6 +30,7 @@ pub fn draw(canvas: HTMLCanvasElement, world: World) {
   frame.render_to_screen(black, (edit pass) => {
     pass.camera = camera
     pass.fill(pixel => water.over(street, drops, pixel.uv, meter, light))
+    guides.draw(edit pass, world.fountains, chosen_hole, light)
   })
 }
 

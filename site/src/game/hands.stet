@@ -1,0 +1,80 @@
+// Turns what the player does with pointers and keys into changes at the holes.
+import shading { Vec2, abs }
+import ../physics/fountains { Fountains }
+
+// A pointer that moves less than this has tapped, which it has to do within `tap_reach` of a jet.
+const tap_wobble: F32 = 0.4
+const tap_reach: F32 = 2.2
+
+const lean_per_key: F32 = 0.04
+
+// A pointer is known by its id, so that several fingers can each hold a jet.
+pub type Move =
+  | press(id: Int, at: Vec2)
+  | point(id: Int, at: Vec2)
+  | release(id: Int)
+  | cancel(id: Int)
+  | toggle(hole: Size)
+  | choose(by: Int)
+  | lean(by: Int)
+  | straighten
+
+data Grip { hole: Size, from: Vec2, first_aim: F32, is_drag: Bool = false }
+
+// `chosen` is the hole that the keys lean.
+pub type Hands { pub readonly chosen: Size? = none, grips: Map<Int, Grip> = Map() }
+
+pub fn Hands.new() -> Hands { Hands {} }
+
+pub fn Hands.make(edit self, move: Move, edit fountains: Fountains) {
+  match move {
+    :press(id, at) => {
+      hole = nearest_hole(fountains, at)
+      @grips[id] = Grip { hole, from: at, first_aim: fountains.jets[hole].aim }
+      @chosen = hole
+    }
+    :point(id, at) => if edit @grips.get(id) is some(grip) { grip.drag(at, edit fountains) }
+    :release(id) => if @grips.swap_remove(id) is some(grip) { grip.let_go(edit fountains) }
+    :cancel(id) => _ = @grips.swap_remove(id)
+    :toggle(hole) => if hole < fountains.jets.size { fountains.toggle(hole) }
+    :choose(by) => @chosen = (@chosen.map(hole => hole + by) else 0).floor_mod(fountains.jets.size)
+    :lean(by) => {
+      hole = @chosen else 0
+      fountains.aim(hole, fountains.jets[hole].aim + F32(by) * lean_per_key)
+      @chosen = hole
+    }
+    :straighten => for hole in 0..fountains.jets.size { fountains.aim(hole, 0) }
+  }
+}
+
+// A covered hole has no jet to see, so it's reached from straight above.
+fn distance_to_hole(fountains: Fountains, hole: Size, at: Vec2) -> F32 {
+  jet = fountains.jets[hole]
+  if fountains.main.is_open[hole] and at.y > 0 { return jet.distance_to(at, fountains.speed()) }
+  abs(at.x - jet.x) + max(at.y - 1, 0) * 0.4
+}
+
+fn nearest_hole(fountains: Fountains, at: Vec2) -> Size {
+  var nearest = 0
+  for hole in 1..fountains.jets.size {
+    if distance_to_hole(fountains, hole, at) < distance_to_hole(fountains, nearest, at) {
+      nearest = hole
+    }
+  }
+
+  nearest
+}
+
+// The upper part of the jet, where a toy rides, moves about as far as the pointer does.
+fn Grip.drag(edit self, to: Vec2, edit fountains: Fountains) {
+  if (to - @from).length() > tap_wobble { @is_drag = true }
+  if not @is_drag { return }
+  aim = @first_aim + (to.x - @from.x) / (fountains.head * 1.6)
+  fountains.aim(@hole, if abs(aim) < 0.02 { 0 } else { aim })
+}
+
+fn Grip.let_go(self, edit fountains: Fountains) {
+  if not @is_drag and distance_to_hole(fountains, @hole, @from) < tap_reach {
+    fountains.toggle(@hole)
+  }
+}

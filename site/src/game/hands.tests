@@ -1,0 +1,31 @@
+import shading { vec2 }
+
+fn after(moves: [Move]) -> Fountains {
+  var fountains = Fountains([-5, 0, 5]), hands = Hands()
+  for move in moves { hands.make(move, edit fountains) }
+  fountains
+}
+
+fn aims(fountains: Fountains) -> List<Text> { fountains.jets.map(jet => jet.aim.to_fixed(2)) }
+
+test "a tap covers a jet or opens a lid, and does nothing far from both" {
+  tap: List<Move> = [:press(1, vec2(4.5, 1)), :point(1, vec2(4.6, 1)), :release(1)]
+  expect after(tap).main.is_open == [true, true, false]
+  expect after(tap + tap).main.is_open == [true, true, true]
+  expect after([:press(1, vec2(12, 3)), :release(1)]).main.open_count() == 3
+  expect after([:press(1, vec2(5, 3)), :cancel(1), :release(1)]).main.open_count() == 3
+}
+
+test "two fingers lean two jets at once, and cover neither" {
+  fountains = after([
+    :press(1, vec2(-5, 4)), :press(2, vec2(5, 4)), :point(1, vec2(-8, 4)), :point(2, vec2(6.5, 9)),
+    :release(1), :release(2), :point(1, vec2(0, 0)),
+  ])
+  expect aims(fountains) == ["-0.20", "0.00", "0.10"] and fountains.main.open_count() == 3
+}
+
+test "the keys choose a jet, lean it and straighten it" {
+  moves: List<Move> = [:choose(1), :choose(-1), :lean(-1), :lean(-1), :toggle(5)]
+  expect aims(after(moves)) == ["0.00", "0.00", "-0.08"]
+  expect aims(after(moves + [:straighten])) == ["0.00", "0.00", "0.00"]
+}
