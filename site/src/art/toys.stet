@@ -102,7 +102,7 @@ fn bin(edit paint: Paint, p: Vec2) {
 }
 
 fn piano(edit paint: Paint, p: Vec2) {
-  paint.piece(box(p, 0, 0.1, 2.3, 1.9, 0.14), mahogany * grain(p * 2))
+  paint.piece(box(p, 0, 0.1, 2.3, 1.9, 0.2), mahogany * grain(p * 2))
   paint.darken(min(box(p, 0, -0.48, 1.8, 0.56, 0.05), box(p, 0, 0.62, 1.9, 0.5, 0.08)), 0.5)
   paint.fill(box(p, 0, 0.56, 0.62, 0.42, 0.02), cream)
   paint.darken(max(box(p, 0, 0.56, 0.48, 0.3, 0), band(repeat(p.y, 0.09), 0, 0.02)), 0.7)

@@ -33,4 +33,54 @@ pub const all: List<Street> = [
     ],
     errands: [send(:beach_ball, 5, 2), send(:football, -5, 1)],
   },
+  Street {
+    name: "Relay Road",
+    hint: "Pass the ball from jet to jet. Tap a jet to cover it, and the others grow.",
+    hour: 11,
+    holes: [-10, -5.6, -1.2, 3.2, 7.6],
+    houses: [gable(-15.6, 4.8, 6), flat(12.3, 5.4, 4.6), gable(16.5, 3, 9)],
+    errands: [send(:football, -10, 1)],
+  },
+  Street {
+    name: "Bin Day",
+    hint: "Bins are heavy, and they tumble. Leave just two holes open to lift one.",
+    hour: 6.6,
+    holes: [-6, -2, 2, 6],
+    houses: [gable(-16, 4, 6.5), flat(-11, 6, 3), flat(11, 6, 4.4), gable(16, 4, 8.3)],
+    errands: [send(:bin, -6, 1), send(:bin, 2, 2)],
+  },
+  Street {
+    name: "Duck Crossing",
+    hint: "Carry the duck high over the cottage, and have a jet waiting to catch it.",
+    hour: 14,
+    holes: [-8.5, -4, 3, 7],
+    houses: [gable(-15, 6, 6.4), gable(-0.5, 3.2, 2.6), flat(12, 6, 4.4), gable(16.5, 3, 7)],
+    errands: [send(:duck, -8.5, 2)],
+  },
+  Street {
+    name: "Moving Day",
+    hint: "The bowling ball needs half of the water, and the piano wants it all.",
+    hour: 16,
+    holes: [-4.5, 0, 4.5],
+    houses: [
+      gable(-15.5, 5, 8.2), flat(-9.8, 6.4, 4.4), flat(9.1, 5.4, 6.2), gable(14.9, 6.2, 8.2),
+    ],
+    errands: [send(:bowling_ball, 4.5, 2), send(:piano, 0, 1)],
+  },
+  Street {
+    name: "No Parking",
+    hint: "Only the whole main can lift a car. To pass it on, open one hole and cover the other.",
+    hour: 17.3,
+    holes: [-8, -3.5, 1],
+    houses: [gable(-15.2, 5.6, 8.2), flat(8.3, 9, 2.8), gable(15.4, 5.2, 6.4)],
+    errands: [send(:car, -3.5, 1)],
+  },
+  Street {
+    name: "Lantern Square",
+    hint: "Three roofs, four holes and one main. Mind what you've already delivered.",
+    hour: 21,
+    holes: [-9, -3.7, 3.7, 9],
+    houses: [flat(-14.7, 6.6, 4.4), flat(0, 4.6, 3), flat(14.7, 6.6, 4.4)],
+    errands: [send(:bowling_ball, 9, 1), send(:beach_ball, -3.7, 2), send(:duck, -9, 0)],
+  },
 ]

@@ -1,3 +1,4 @@
+import random
 import shading { vec2 }
 import ../physics/kinds
 
@@ -102,4 +103,20 @@ test "in each tick that no drop touches a ball in the air, it falls freely" {
   }
 
   expect dry_ticks > 0
+}
+
+test "however the holes are worked, the toys stay in the street and out of the houses" {
+  set_time_limit(120s)
+  number = each(0..streets.all.size)
+  var world = World(streets.all[number]), dice = random.new(u64(number))
+  for _ in 0..40 {
+    hole = dice.below(world.street.holes.size)
+    if dice.below(2) == 0 { world.fountains.toggle(hole) }
+    world.fountains.aim(hole, F32(dice.float()) - 0.5)
+    run_for(edit world, 1 + dice.below(2))
+    for body in world.bodies {
+      expect abs(body.at.x) < 18 and 0 < body.at.y < 19
+      expect world.scenery.all(part => part.gap_to(body.at).distance > 0.3)
+    }
+  }
 }

@@ -34,6 +34,12 @@ pub fn Fountains.aim(edit self, hole: Size, lean: F32) {
   @jets[hole].aim = clamp(lean, -most_lean, most_lean)
 }
 
+// Aims a jet so that it passes close to a point on its way up.
+pub fn Fountains.aim_through(edit self, hole: Size, point: Vec2) {
+  jet = @jets[hole]
+  @aim(hole, (point.x - jet.x) / (@speed() * jet.seconds_to(max(point.y, 1), @speed())))
+}
+
 // `riders` are the places of the toys that a jet may be carrying.
 pub fn Fountains.step(edit self, riders: [Vec2]) {
   @head = mix(@head, F32(@main.head()) / 100, 3 * tick_seconds)
@@ -82,9 +88,13 @@ pub fn Jet.place_after(self, seconds: F32, speed: F32) -> Vec2 {
   vec2(@x, -gravity * seconds * seconds / 2) + heading(@lean) * speed * seconds
 }
 
+// How long the water takes to rise to a height, or else to its top.
+fn Jet.seconds_to(self, height: F32, speed: F32) -> F32 {
+  climb = speed * cos(@lean)
+  (climb - sqrt(max(climb * climb - 2 * gravity * max(height, 0), 0))) / gravity
+}
+
 // How far a point is from the rising part of the jet, measured level, or else from its top.
 pub fn Jet.distance_to(self, point: Vec2, speed: F32) -> F32 {
-  climb = speed * cos(@lean)
-  seconds = (climb - sqrt(max(climb * climb - 2 * gravity * max(point.y, 0), 0))) / gravity
-  (@place_after(seconds, speed) - point).length()
+  (@place_after(@seconds_to(point.y, speed), speed) - point).length()
 }

@@ -9,7 +9,7 @@ pub table Kind | label: Str     | mass: F32 | curl: F32 | bounce: F32 {
   bowling_ball | "Bowling ball" | 520       | 0.95      | 0.1
   duck         | "Rubber duck"  | 320       | 0.9       | 0.3
   bin          | "Bin"          | 330       | 0.85      | 0.15
-  piano        | "Piano"        | 540       | 0.8       | 0.05
+  piano        | "Piano"        | 620       | 0.8       | 0.05
   car          | "Car"          | 860       | 0.8       | 0.1
 }
 
@@ -21,7 +21,7 @@ pub fn Kind.blocks(self) -> List<Block> {
     :bowling_ball => [Block.ball(0, 0, 0.68)]
     :duck => [Block.box(0, -0.05, 1.9, 1.3, 0.63), Block.ball(0.35, 0.7, 0.5)]
     :bin => [Block.box(0, 0.15, 1.4, 1.8, 0.22)]
-    :piano => [Block.box(0, 0.1, 2.3, 1.9, 0.14)]
+    :piano => [Block.box(0, 0.1, 2.3, 1.9, 0.3)]
     :car => [
       Block.box(0, 0.1, 4, 0.9, 0.4),
       Block.box(-0.2, 0.75, 2.2, 1.2, 0.55),

@@ -73,6 +73,8 @@ test "a toy gains the momentum that a drop loses" (x: i8, across: i8, up: u8) {
   thrown = vec2(F32(across), F32(up) + 1) / 16
   var drops = [Drop { at: vec2(F32(x) / 128, 4.2), velocity: thrown, luck: 0.3 }]
   expect wash(edit body, edit drops) == 1
-  expect body.velocity.y > 0
+
+  // Past the flat of the underside, a drop may curl up around the corner and pull the toy down.
+  expect if abs(F32(x) / 128) <= 0.85 { body.velocity.y > 0 } else { body.velocity.length() > 0 }
   expect (body.velocity * body.kind.mass + drops[0].velocity - thrown).length() < 0.001
 }
