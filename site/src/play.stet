@@ -13,7 +13,7 @@ const most_pixels = 2_600_000
 const most_ticks_a_frame = 4.25
 
 pub var has_gpu: Bool? = none
-pub var status = Session().status()
+pub var status = Session(0).status()
 
 // The window's width over its height.
 pub var aspect: F32 = 1.6
@@ -42,7 +42,7 @@ task find_gpu {
 
 // The world keeps nothing on the GPU, so it only pauses while that's away.
 pub fn run(canvas: HTMLCanvasElement) {
-  var session = Session()
+  var session = Session(0)
   var last_frame = await Window.next_frame(), ticks_due = 0.25
   loop {
     now = await Window.next_frame()

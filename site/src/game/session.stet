@@ -1,32 +1,108 @@
-// All that goes on behind the page: the world, and the player's hands on it.
+// All that goes on behind the page: which street is open, who's playing it and for how long.
+import ../physics/kinds { Kind }
+import ../physics/units { ticks_per_second }
 import ./hands { Hands, Move }
+import ./plumber { Plumber }
 import ./streets
-import ./world { World }
+import ./world { Toy, World }
 
-pub type Order = move(Move)
+// The plumber admires a finished street for this long, and then goes on to the next.
+const ticks_to_admire = 300
 
-pub type Session { pub readonly world: World, pub readonly hands: Hands = Hands() }
+pub type Order = move(Move) | open(street: Size) | restart | toggle_plumber
+
+// The clock starts at the first move. `was_helped` says that the plumber has had a turn.
+pub type Session {
+  street: Size,
+  pub readonly world: World,
+  pub readonly hands: Hands = Hands(),
+  plumber: Plumber? = none,
+  was_helped: Bool = false,
+  has_started: Bool = false,
+  ticks_played: Int = 0,
+  ticks_since_finish: Int? = none,
+}
 
 // What the page shows around the picture.
-pub data Status { holes: List<Hole> }
-pub data Hole { x: F32, is_open: Bool }
+pub data Status {
+  street: Size,
+  holes: List<Hole>,
+  parcels: List<Parcel>,
+  seconds: Int,
+  is_finished: Bool,
+  is_watching: Bool,
+  was_helped: Bool,
+}
 
-pub fn Session.new() -> Session { Session { world: World(streets.all[0]) } }
+pub data Hole { x: F32, is_open: Bool }
+pub data Parcel { kind: Kind, stage: Stage }
+
+pub table Stage | label: Str {
+  waiting       | "to deliver"
+  splashed      | "is being splashed"
+  settling      | "is settling"
+  delivered     | "delivered"
+}
+
+pub fn Session.new(street: Size) -> Session {
+  Session { street, world: World(streets.all[street]) }
+}
 
 pub fn Session.obey(edit self, order: Order) {
   match order {
-    :move(move) => @hands.make(move, edit @world.fountains)
+    :move(move) => {
+      if move is not :point(_, _) { (@plumber, @has_started) = (none, true) }
+      @hands.make(move, edit @world.fountains)
+    }
+    :open(street) => self = Session(street)
+    :restart => self = Session(@street)
+    :toggle_plumber => if @plumber is none { @call_plumber() } else { @plumber = none }
   }
 }
 
-pub fn Session.step(edit self) { @world.step() }
+fn Session.call_plumber(edit self) {
+  (@plumber, @hands, @has_started) = (Plumber(), Hands(), true)
+  if @ticks_since_finish is none { @was_helped = true }
+}
+
+pub fn Session.step(edit self) {
+  if edit @plumber is some(plumber) { plumber.work(edit @world) }
+  @world.step()
+  if @ticks_since_finish is some(ticks) {
+    @ticks_since_finish = ticks + 1
+    if ticks >= ticks_to_admire and @plumber is not none { @tour_on() }
+  } else {
+    if @has_started { @ticks_played += 1 }
+    if @world.is_finished() { @ticks_since_finish = 0 }
+  }
+}
+
+fn Session.tour_on(edit self) {
+  self = Session((@street + 1) % streets.all.size)
+  @call_plumber()
+}
 
 pub fn Session.status(self) -> Status {
   fountains = @world.fountains
   Status {
+    street: @street,
     holes: List.filled_by(fountains.jets.size, k => Hole {
       x: fountains.jets[k].x,
       is_open: fountains.main.is_open[k],
     }),
+    parcels: @world.toys
+      .filter(toy => toy.errand.roof is not none)
+      .map(toy => Parcel { kind: toy.errand.kind, stage: stage_of(toy) }),
+    seconds: @ticks_played / ticks_per_second,
+    is_finished: @ticks_since_finish is not none,
+    is_watching: @plumber is not none,
+    was_helped: @was_helped,
   }
+}
+
+// A toy that's dry for a moment between two drops is still being splashed.
+fn stage_of(toy: Toy) -> Stage {
+  if toy.delivery.is_done { return :delivered }
+  if not toy.is_in_place { return :waiting }
+  if toy.dry_ticks < 30 { :splashed } else { :settling }
 }

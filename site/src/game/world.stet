@@ -23,6 +23,8 @@ pub data Toy {
   errand: Errand,
   delivery: Delivery = Delivery(),
   drops_touching: Size = 0,
+  is_in_place: Bool = false,
+  dry_ticks: Int = 0,
   stranded_ticks: Int = 0,
 }
 
@@ -89,7 +91,7 @@ fn World.pour(edit self) {
 
 fn World.look_after(edit self, k: Size, met: [Contact]) {
   seen = @sighting(k, met)
-  @toys[k].delivery.watch(seen)
+  @toys[k].note(seen)
 
   is_on_road = met.any(contact => @stands_on(k, :road, contact))
   drain = if is_on_road { gutter.drain_for(@street, @bodies[k].at.x) } else { none }
@@ -98,6 +100,12 @@ fn World.look_after(edit self, k: Size, met: [Contact]) {
   is_stranded = drain is none and @is_lodged(k, seen, met)
   @toys[k].stranded_ticks = if is_stranded { @toys[k].stranded_ticks + 1 } else { 0 }
   if @toys[k].stranded_ticks >= patience_ticks { @put_back(k) }
+}
+
+fn Toy.note(edit self, seen: Sighting) {
+  @delivery.watch(seen)
+  @is_in_place = seen.is_in_place
+  @dry_ticks = if seen.drops_touching == 0 { @dry_ticks + 1 } else { 0 }
 }
 
 // Whether a toy has stopped somewhere that it can't be delivered.

@@ -15,5 +15,7 @@ pub fn commands(hole_count: Size) -> List<Command<Order>> {
     Command { id: :move(:lean(-1)), label: "Lean it left", keys: "left" },
     Command { id: :move(:lean(1)), label: "Lean it right", keys: "right" },
     Command { id: :move(:straighten), label: "Stand all the jets upright", keys: "up" },
+    Command { id: :toggle_plumber, label: "Watch the plumber", keys: "w" },
+    Command { id: :restart, label: "Start again", keys: "r" },
   ]
 }
