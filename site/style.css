@@ -30,3 +30,46 @@ canvas:active { cursor: grabbing; }
   left: 50%; translate: -50% calc(var(--size) * 0.52); margin: 0; white-space: nowrap; pointer-events: none;
   color: #f6dfbd; font-size: max(11px, calc(var(--size) * 0.21)); line-height: 1.3; font-weight: 600;
 }
+
+.top-bar {
+  position: fixed; inset: 10px 12px auto; display: flex; flex-wrap: wrap; gap: 8px;
+  align-items: center; justify-content: space-between; pointer-events: none;
+}
+.top-bar .panel { pointer-events: auto; }
+.top-bar h1 {
+  display: flex; align-items: center; gap: 6px; margin: 0 8px 0 4px;
+  font-size: 1.05rem; font-weight: 800; color: #1668b0;
+}
+.group { display: flex; align-items: center; gap: 4px; padding: 5px 8px; }
+.clock { padding: 0 8px; font-weight: 700; font-variant-numeric: tabular-nums; }
+
+.parcels { display: flex; flex: 1; flex-wrap: wrap; gap: 6px; margin: 0; padding: 0; list-style: none; }
+.parcels li {
+  margin: 0; padding: 4px 12px; border-radius: 99px; background: #10244a99; color: white;
+  font-size: 0.85rem; font-weight: 700; white-space: nowrap;
+}
+.parcels .parcel-splashed { background: #ffd23c; color: var(--ink); }
+.parcels .parcel-settling { background: var(--paper); color: var(--ink); }
+.parcels .parcel-delivered { background: #23803f; }
+
+.hint {
+  flex: 0 0 100%; margin: 2px 0 0; padding: 0 6%; text-align: center; text-wrap: balance;
+  color: white; font-weight: 700; text-shadow: 0 1px 2px #0a1a40, 0 0 8px #0a1a40b0;
+}
+.finished {
+  position: absolute; top: calc(100% + 12px); left: 50%; translate: -50%;
+  width: max-content; max-width: 100%; padding: 14px 26px 18px; text-align: center;
+}
+.finished h2 { margin: 0; font-size: 1.5rem; font-weight: 800; }
+.finished p { margin: 2px 0 10px; }
+
+@media (max-width: 1000px) {
+  .top-bar h1 span { position: absolute; clip-path: inset(50%); }
+  .top-bar h1 { margin-right: 2px; }
+  .hint, .parcels li { font-size: 0.78rem; }
+}
+@media (max-width: 640px) {
+  .top-bar, .parcels { justify-content: center; }
+  .parcels { order: 1; flex-basis: 100%; }
+  .hint { order: 2; }
+}

@@ -5,7 +5,9 @@ import widgets/shortcuts
 import widgets/tooltips
 import ./art/framing
 import ./play
+import ./views/help { Help }
 import ./views/keys
+import ./views/top_bar { TopBar }
 import ./views/valves { Valves }
 
 fn place_of(event: PointerEvent) -> Vec2 {
@@ -14,6 +16,7 @@ fn place_of(event: PointerEvent) -> Vec2 {
 }
 
 view Page() {
+  var shows_help = false
   var listener = shortcuts.Listener()
   live commands = keys.commands(play.status.holes.size)
 
@@ -33,7 +36,11 @@ view Page() {
     if play.has_gpu == false {
       <p class="panel notice" role="alert">"This page needs a browser with WebGPU."</p>
     } else {
+      <TopBar on.help={@shows_help = true}/>
       <Valves/>
+    }
+    if @shows_help {
+      <Help commands={@commands} on.close={@shows_help = false}/>
     }
     <tooltips.Tooltips/>
   </main>

@@ -1,5 +1,5 @@
 import shading { direction, vec2 }
-import test_tabs { BrowserTab, css, open_blank_tab, open_tab, wait }
+import test_tabs { BrowserTab, becomes_true, css, open_blank_tab, open_tab, wait }
 import ./art/framing
 
 with test_tabs
@@ -139,4 +139,55 @@ test "a drag leans a jet, and dots show its aim" {
   tab.press("up")
   play_for(tab, 3s)
   expect List.filled_by(20, k => hue_at(tab, 0, 1 + F32(k) * 0.06)).has(:yellow)
+}
+
+fn go_to(tab: BrowserTab, street: Str) {
+  tab.set_gpu_drawing(false)
+  tab.click("Street")
+  tab.click(street)
+  play_for(tab, 100ms)
+}
+
+test "a player delivers both balls, gets a record and goes on to the next street" {
+  set_time_limit(180s)
+  tab = open_game()
+  play_for(tab, 4s)
+  expect tab.texts(css(".parcels li")) == ["Beach ball to deliver", "Football to deliver"]
+  drag(tab, 5, 10)
+  drag(tab, -5, -10)
+  play_for(tab, 9s)
+  expect not tab.is_visible("All delivered!")
+  for key in ["1", "3"] { tab.press(key) }
+  play_for(tab, 12s)
+  expect tab.texts(css(".parcels li")) == ["Beach ball delivered", "Football delivered"]
+  expect hue_at(tab, 10.1, 7.4) == :green and hue_at(tab, -10.5, 8.8) == :green
+  expect tab.is_visible("All delivered!") and tab.texts(css(".clock")) == ["0:13"]
+  expect tab.is_visible("That took 0:13, and your best is 0:13.")
+
+  tab.set_gpu_drawing(false)
+  tab.click("Next street")
+  wait(100ms)
+  expect tab.texts(css(".sum")) == ["6 + 6 + 6 + 6 + 6 = 30 drops a tick"]
+  expect tab.has_text(css(".hint"), "Pass the ball from jet to jet.")
+  tab.reload()
+  tab.click("Street")
+  expect tab.texts(css("[role=option]"))[..2] == ["1. Puddle Lane best 0:13", "2. Relay Road"]
+}
+
+test "the plumber parks the car on the roof, and that sets no record" {
+  set_time_limit(180s)
+  tab = open_game()
+  go_to(tab, "6. No Parking")
+  expect hue_at(tab, -2.8, 0.9) == :red
+  tab.click("Watch")
+  tab.set_gpu_drawing(false)
+  expect becomes_true(60s, () => tab.is_visible("Car delivered"))
+  expect tab.is_visible("The plumber helped, so this time isn't a record.")
+  expect tab.stored(:local, "records") is none
+
+  tab.click("Start again")
+  wait(100ms)
+  expect tab.is_visible("Car to deliver") and tab.texts(css(".clock")) == ["0:00"]
+  tab.click("How to play")
+  expect tab.is_visible("Cover or open hole 3")
 }

@@ -2,9 +2,12 @@
 import browser
 import gpu
 import graphics
+import storage
 import ./art/scene
 import ./game/hands { Move }
-import ./game/session { Order, Session }
+import ./game/records { Records }
+import ./game/session { Order, Session, Status }
+import ./game/streets
 import ./physics/units { ticks_per_second }
 
 const most_pixels = 2_600_000
@@ -20,6 +23,10 @@ pub var aspect: F32 = 1.6
 
 // What the player has asked for since the last frame.
 var orders: List<Order> = []
+
+live saved = storage.slot("records", Records {})
+
+pub fn best_time(street: Size) -> Int? { @saved.value.best_seconds.get(streets.all[street].name) }
 
 pub fn give(order: Order) {
   if @has_gpu == true { @orders.push(order) }
@@ -63,7 +70,15 @@ pub fn run(canvas: HTMLCanvasElement) {
 fn show(canvas: HTMLCanvasElement, session: Session) {
   graphics.resize_to_display(canvas, most_pixels)
   @aspect = F32(max(canvas.width, 1)) / F32(max(canvas.height, 1))
-  latest = session.status()
-  if latest != @status { @status = latest }
+  report(session.status())
   scene.draw(canvas, session.world, session.hands.chosen)
+}
+
+fn report(latest: Status) {
+  if latest == @status { return }
+  if latest.is_finished and not @status.is_finished and not latest.was_helped {
+    @saved.change(it => it.note(streets.all[latest.street].name, latest.seconds))
+  }
+
+  @status = latest
 }

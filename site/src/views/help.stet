@@ -1,0 +1,24 @@
+// How to play.
+import widgets/dialog
+import widgets/shortcuts { Command }
+import ../game/session { Order }
+
+pub view Help(commands: [Command<Order>], on.close) {
+  <dialog.Dialog aria-label="How to play" on.close={on.close()}>
+    <h2>"How to play"</h2>
+    <p>"Carry each toy to the roof that shows its picture, on nothing but flying drops."</p>
+    <ul>
+      <li><b>"Drag a jet"</b>" sideways to lean it. A toy follows, if you don't lean too far."</li>
+      <li>
+        <b>"Tap a jet"</b>
+        " to cover it, and the others get its water. Cover them all, and the lids blow off."
+      </li>
+      <li>
+        <b>"Keep the water off"</b>
+        " a toy once it has landed. It only counts when it rests there by itself."
+      </li>
+    </ul>
+    <shortcuts.Sheet commands={commands}/>
+    <button class="primary" on.click={on.close()}>"Back to the street"</button>
+  </dialog.Dialog>
+}

@@ -1,0 +1,91 @@
+// The street's name, its toys and its hint, and the buttons beside them.
+import icons { Icon }
+import widgets/menus
+import ../game/records { clock_face }
+import ../game/streets
+import ../play
+
+pub view TopBar(on.help) {
+  <header class="top-bar">
+    <div class="panel group">
+      <h1><Icon name={icons.droplets}/><span>"Held Up by Water"</span></h1>
+      <StreetMenu/>
+      <span class="clock" role="timer">{clock_face(play.status.seconds)}</span>
+    </div>
+    <ul class="parcels" aria-label="Deliveries" aria-live="polite">
+      for k, parcel in play.status.parcels key k {
+        <li class="parcel-{parcel.stage.name}">"{parcel.kind.label} {parcel.stage.label}"</li>
+      }
+    </ul>
+    <Tools on.help={on.help()}/>
+    <p class="hint">
+      if play.status.is_watching {
+        "The plumber is at work. Touch a jet to take over."
+      } else {
+        {streets.all[play.status.street].hint}
+      }
+    </p>
+    if play.status.is_finished { <Finished/> }
+  </header>
+}
+
+view Tools(on.help) {
+  <div class="panel group">
+    <button
+      class="ghost"
+      aria-pressed={play.status.is_watching}
+      data-tip="Let the plumber play"
+      on.click={play.give(:toggle_plumber)}
+    >
+      <Icon name={icons.wrench}/>"Watch"
+    </button>
+    <button
+      class="ghost icon"
+      aria-label="Start again"
+      data-tip="Start again"
+      on.click={play.give(:restart)}
+    >
+      <Icon name={icons.rotate_ccw}/>
+    </button>
+    <button class="ghost icon" aria-label="How to play" data-tip="How to play" on.click={on.help()}>
+      <Icon name={icons.info}/>
+    </button>
+  </div>
+}
+
+view StreetMenu() {
+  <menus.Select aria-label="Street">
+    view label() {
+      "{play.status.street + 1}. {streets.all[play.status.street].name}"
+    }
+    for k, street in streets.all key k {
+      <menus.Option selected={k == play.status.street} on.click={play.give(:open(k))}>
+        "{k + 1}. {street.name}"
+        if play.best_time(k) is some(seconds) {
+          <small class="muted">" best {clock_face(seconds)}"</small>
+        }
+      </menus.Option>
+    }
+  </menus.Select>
+}
+
+// This isn't a dialog, so that the player can go on playing with the water.
+view Finished() {
+  <section class="panel finished" role="status">
+    <h2>"All delivered!"</h2>
+    <p>
+      if play.status.was_helped {
+        "The plumber helped, so this time isn't a record."
+      } else {
+        best = play.best_time(play.status.street) else play.status.seconds
+        "That took {clock_face(play.status.seconds)}, and your best is {clock_face(best)}."
+      }
+    </p>
+    <button
+      class="primary"
+      on.click={play.give(:open((play.status.street + 1) % streets.all.size))}
+    >
+      "Next street"
+    </button>
+  </section>
+}
