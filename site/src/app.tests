@@ -64,7 +64,7 @@ test "water runs along the main, and up from each hole" {
   play_for(tab, 1s)
   expect not tab.is_visible("This page needs a browser with WebGPU.")
   expect hue_at(tab, -10, -3.3) == :blue and hue_at(tab, -10, -2) != :blue
-  expect hue_at(tab, -8.3, 13.6) == :yellow and hue_at(tab, 2.5, 18.5) == :blue
+  expect hue_at(tab, -8.3, 12.5) == :yellow and hue_at(tab, 2.5, 18.5) == :blue
   for x in [F32(-5), 0, 5] { expect wetness(tab, x, 0.4, 2) > 16 }
   expect wetness(tab, 2, -1, 0.5) < 5
 }
@@ -96,6 +96,13 @@ test "the houses stand between the books, and each marked roof shows its own toy
   expect hue_at(tab, -18.8, 8) == :green and hue_at(tab, 18.8, 5) == :red
   expect hue_at(tab, 11.5, 0.7) == :red and hue_at(tab, -15.7, 7.8) == :yellow
   expect shows_beach_ball(tab, 10.3, 6.9) and not shows_beach_ball(tab, -10.3, 8.3)
+}
+
+test "the lamps are lit under a dark sky at night" {
+  set_time_limit(120s)
+  tab = open_game()
+  go_to(tab, "7. Lantern Square")
+  expect hue_at(tab, 2.5, 17.5) == :dark and hue_at(tab, 3, 4.3) is :white | :yellow
 }
 
 fn point_at(tab: BrowserTab, x: F32, y: F32) {

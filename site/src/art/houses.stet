@@ -50,7 +50,7 @@ fn Facade.color_at(self, at: Vec2, light: Light) -> Rgba {
   lit = @paint_openings(edit paint, p)
 
   paint.light(light.at(at))
-  paint.stain(-1, light.horizon * 0.6, @haze)
+  paint.stain(-1, light.haze(), @haze)
   paint.glaze(lamplight, lit * light.night * (1 - @haze))
   paint.color
 }

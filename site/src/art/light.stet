@@ -40,6 +40,9 @@ pub fn Light.at(self, p: Vec2) -> Rgb {
   @ambient + lamplight * (@night * 0.5 * exp(from_lamp.length_squared() / -11))
 }
 
+// The color that things fade to with distance.
+pub fn Light.haze(self) -> Rgb { @horizon.mix(@zenith, 0.5) * 0.5 }
+
 pub fn Light.blank(self) -> Paint { Paint { softness: @pixel } }
 
 test "night falls in the evening, and lifts by morning" {

@@ -12,6 +12,7 @@ import ./houses
 import ./light { Light }
 import ./signs
 import ./sky
+import ./town
 import ./toys
 import ./water
 
@@ -36,7 +37,9 @@ pub fn draw(canvas: HTMLCanvasElement, world: World, chosen_hole: Size?) {
 
 fn draw_street(edit pass: RenderPass, world: World, light: Light) {
   sky.draw(edit pass, light)
+  town.draw_far_side(edit pass, light)
   ground.draw(edit pass, world.fountains, light)
+  town.draw_lamps(edit pass, light)
   books.draw(edit pass, light)
   houses.draw(edit pass, houses.in_front(world.street), light)
   signs.draw(edit pass, world, light)

@@ -43,7 +43,7 @@ fn backdrop(p: Vec2, light: Light) -> Rgb {
 }
 
 fn on_orbit(toward: Vec2) -> Vec2 {
-  vec2(toward.x * 12, 7.5 + toward.y * (if toward.y > 0 { 8.5 } else { 25 }))
+  vec2(toward.x * 12, 7.5 + toward.y * (if toward.y > 0 { 7 } else { 25 }))
 }
 
 fn star(p: Vec2, light: Light) -> F32 {
