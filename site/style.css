@@ -52,10 +52,8 @@ canvas:active { cursor: grabbing; }
 .parcels .parcel-settling { background: var(--paper); color: var(--ink); }
 .parcels .parcel-delivered { background: #23803f; }
 
-.hint {
-  flex: 0 0 100%; margin: 2px 0 0; padding: 0 6%; text-align: center; text-wrap: balance;
-  color: white; font-weight: 700; text-shadow: 0 1px 2px #0a1a40, 0 0 8px #0a1a40b0;
-}
+.hint { flex: 0 0 100%; margin: 0; text-align: center; text-wrap: balance; color: white; }
+.hint span { display: inline-block; padding: 4px 14px; border-radius: 14px; background: #10244ab0; }
 .finished {
   position: absolute; top: calc(100% + 12px); left: 50%; translate: -50%;
   width: max-content; max-width: 100%; padding: 14px 26px 18px; text-align: center;

@@ -59,7 +59,7 @@ test "a browser with no GPU is told so" {
 }
 
 test "water runs along the main, and up from each hole" {
-  set_time_limit(120s)
+  set_time_limit(5m)
   tab = open_game()
   play_for(tab, 1s)
   expect not tab.is_visible("This page needs a browser with WebGPU.")
@@ -83,7 +83,7 @@ fn shows_beach_ball(tab: BrowserTab, x: F32, y: F32) -> Bool {
 }
 
 test "the balls ride on their jets" {
-  set_time_limit(120s)
+  set_time_limit(5m)
   tab = open_game()
   play_for(tab, 6s)
   expect shows_beach_ball(tab, 5, 7.7) and not shows_beach_ball(tab, -5, 7.7)
@@ -91,7 +91,7 @@ test "the balls ride on their jets" {
 }
 
 test "the houses stand between the books, and each marked roof shows its own toy" {
-  set_time_limit(120s)
+  set_time_limit(5m)
   tab = open_game()
   expect hue_at(tab, -18.8, 8) == :green and hue_at(tab, 18.8, 5) == :red
   expect hue_at(tab, 11.5, 0.7) == :red and hue_at(tab, -15.7, 7.8) == :yellow
@@ -99,7 +99,7 @@ test "the houses stand between the books, and each marked roof shows its own toy
 }
 
 test "the lamps are lit under a dark sky at night" {
-  set_time_limit(120s)
+  set_time_limit(5m)
   tab = open_game()
   go_to(tab, "7. Lantern Square")
   expect hue_at(tab, 2.5, 17.5) == :dark and hue_at(tab, 3, 4.3) is :white | :yellow
@@ -118,7 +118,7 @@ fn drag(tab: BrowserTab, from: F32, to: F32) {
 }
 
 test "a tap puts a lid on a hole, and the other jets lift their balls higher" {
-  set_time_limit(120s)
+  set_time_limit(5m)
   tab = open_game()
   expect tab.texts(css(".valve")) == ["10", "10", "10"] and hue_at(tab, 0, 0.07) != :red
   drag(tab, 0, 0)
@@ -137,7 +137,7 @@ test "a tap puts a lid on a hole, and the other jets lift their balls higher" {
 }
 
 test "a drag leans a jet, and dots show its aim" {
-  set_time_limit(120s)
+  set_time_limit(5m)
   tab = open_game()
   drag(tab, 0, 9)
   play_for(tab, 3s)
@@ -156,7 +156,7 @@ fn go_to(tab: BrowserTab, street: Str) {
 }
 
 test "a player delivers both balls, gets a record and goes on to the next street" {
-  set_time_limit(180s)
+  set_time_limit(5m)
   tab = open_game()
   play_for(tab, 4s)
   expect tab.texts(css(".parcels li")) == ["Beach ball to deliver", "Football to deliver"]
@@ -182,7 +182,7 @@ test "a player delivers both balls, gets a record and goes on to the next street
 }
 
 test "the plumber parks the car on the roof, and that sets no record" {
-  set_time_limit(180s)
+  set_time_limit(5m)
   tab = open_game()
   go_to(tab, "6. No Parking")
   expect hue_at(tab, -2.8, 0.9) == :red

@@ -139,3 +139,12 @@ fn Riser.paint_hole(self, edit paint: Paint, p: Vec2, light: Light) {
     paint.fill(disc(mirror(lid), 0.84, 0, 0.1), steel)
   }
 }
+
+// The wet road mirrors what stands on it, squashed and rippled. Returns the place that a point of
+// the road reflects, and how strongly.
+pub fn reflection_at(p: Vec2, light: Light) -> (Vec2, F32)? {
+  if not (road_edge < p.y < 0) { return none }
+  ripple = noise(vec2(p.x * 1.5, p.y * 16 + light.seconds * 2.5)) - 0.5
+  puddle = smoothstep(0.3, 0.5, noise(p * vec2(0.45, 2.2)))
+  (vec2(p.x + ripple * 0.35, p.y * -3.5), (0.08 + puddle * 0.2) * smoothstep(-1.6, 0, p.y))
+}

@@ -28,8 +28,8 @@ pub fn Light.new(first_hour: F32, seconds: F32, pixel: F32) -> Light {
     pixel,
     sun,
     night,
-    zenith: srgb(0x2b7fd4).mix(srgb(0x5257a8), dusk).mix(srgb(0x0c1238), night),
-    horizon: srgb(0xa9dcf0).mix(srgb(0xffa86b), dusk).mix(srgb(0x34407e), night),
+    zenith: srgb(0x2277d2).mix(srgb(0x5257a8), dusk).mix(srgb(0x0c1238), night),
+    horizon: srgb(0x8fd0ee).mix(srgb(0xffa86b), dusk).mix(srgb(0x34407e), night),
     ambient: white.mix(rgb(1, 0.72, 0.6), dusk).mix(rgb(0.13, 0.16, 0.33), night),
   }
 }

@@ -1,7 +1,7 @@
 // Draws a frame: the street from far to near, and then the water over it.
 import browser
-import graphics { Frame, RenderPass }
-import shading { black, transparent, vec2 }
+import graphics { Frame, RenderPass, Texture }
+import shading { Camera2d, Rgb, Vec2, black, transparent }
 import ../game/world { World }
 import ../physics/units { tick_seconds }
 import ./books
@@ -10,6 +10,7 @@ import ./ground
 import ./guides
 import ./houses
 import ./light { Light }
+import ./mist
 import ./signs
 import ./sky
 import ./town
@@ -21,25 +22,32 @@ pub fn draw(canvas: HTMLCanvasElement, world: World, chosen_hole: Size?) {
   camera = framing.camera_for(F32(frame.width) / F32(frame.height))
   light = Light(world.street.hour, F32(world.tick) * tick_seconds, camera.size.x / F32(frame.width))
 
+  spray = mist.render(edit frame, camera, world.drops)
+  drops = water.render(edit frame, camera, world.drops, light)
   street = frame.render_to_texture(frame.width, frame.height, transparent, (edit pass) => {
     pass.camera = camera
-    draw_street(edit pass, world, light)
+    draw_street(edit pass, world, spray, light)
   })
 
-  drops = water.render(edit frame, camera, world.drops, light)
-  meter = vec2(1, 1) / camera.size
   frame.render_to_screen(black, (edit pass) => {
     pass.camera = camera
-    pass.fill(pixel => water.over(street, drops, pixel.uv, meter, light))
+    pass.fill(pixel => wet_street(street, drops, pixel.position_2d(), camera, light))
     guides.draw(edit pass, world.fountains, chosen_hole, light)
   })
 }
 
-fn draw_street(edit pass: RenderPass, world: World, light: Light) {
+fn wet_street(street: Texture, drops: Texture, p: Vec2, camera: Camera2d, light: Light) -> Rgb {
+  color = water.over(street, drops, p, camera, light)
+  (source, strength) = ground.reflection_at(p, light) else return color
+  color.mix(water.over(street, drops, source, camera, light), strength)
+}
+
+fn draw_street(edit pass: RenderPass, world: World, spray: Texture, light: Light) {
   sky.draw(edit pass, light)
   town.draw_far_side(edit pass, light)
   ground.draw(edit pass, world.fountains, light)
   town.draw_lamps(edit pass, light)
+  mist.draw(edit pass, spray, light)
   books.draw(edit pass, light)
   houses.draw(edit pass, houses.in_front(world.street), light)
   signs.draw(edit pass, world, light)

@@ -25,7 +25,7 @@ pub fn draw(edit pass: RenderPass, light: Light) {
 
 fn backdrop(p: Vec2, light: Light) -> Rgb {
   var paint = light.blank()
-  paint.glaze(light.zenith.mix(light.horizon, exp(max(p.y - 5, 0) / -5.5)), 1)
+  paint.glaze(light.zenith.mix(light.horizon, exp(max(p.y - 5, 0) / -4.2)), 1)
   paint.glow(cream * (star(p, light) * light.night))
   hang_sun(edit paint, p - on_orbit(light.sun), light)
   hang_moon(edit paint, p - on_orbit(light.sun * -1), light)

@@ -53,8 +53,10 @@ fn Streak.thickness_at(self, p: Vec2) -> Rgba {
   rgba(thickness, thickness * @foam, 0, 0)
 }
 
-// The scene as it's seen through the water. `meter` is the size of one in the pictures' units.
-pub fn over(scene: Texture, water: Texture, uv: Vec2, meter: Vec2, light: Light) -> Rgb {
+// The scene as it's seen through the water.
+pub fn over(scene: Texture, water: Texture, p: Vec2, camera: Camera2d, light: Light) -> Rgb {
+  meter = vec2(1, 1) / camera.size
+  uv = (p - camera.top_left) * meter
   here = water.sample(uv)
   behind = scene.sample(uv).rgb()
   if here.r < 0.1 { return behind }

@@ -20,9 +20,9 @@ pub view TopBar(on.help) {
     <Tools on.help={on.help()}/>
     <p class="hint">
       if play.status.is_watching {
-        "The plumber is at work. Touch a jet to take over."
+        <span>"The plumber is at work. Touch a jet to take over."</span>
       } else {
-        {streets.all[play.status.street].hint}
+        <span>{streets.all[play.status.street].hint}</span>
       }
     </p>
     if play.status.is_finished { <Finished/> }
