@@ -1,6 +1,7 @@
 import shading { direction, vec2 }
 import test_tabs { BrowserTab, becomes_true, css, open_blank_tab, open_tab, wait }
 import ./art/framing
+import ./game/crowd
 
 with test_tabs
 
@@ -98,9 +99,10 @@ test "the houses stand between the books, and each marked roof shows its own toy
   expect shows_beach_ball(tab, 10.3, 6.9) and not shows_beach_ball(tab, -10.3, 8.3)
 }
 
-test "the lamps are lit under a dark sky at night" {
+test "people are out by day, and the lamps are lit under a dark sky at night" {
   set_time_limit(5m)
   tab = open_game()
+  expect hue_at(tab, crowd.gather()[9].x, 1) == :yellow
   go_to(tab, "7. Lantern Square")
   expect hue_at(tab, 2.5, 17.5) == :dark and hue_at(tab, 3, 4.3) is :white | :yellow
 }

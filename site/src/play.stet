@@ -71,7 +71,7 @@ fn show(canvas: HTMLCanvasElement, session: Session) {
   graphics.resize_to_display(canvas, most_pixels)
   @aspect = F32(max(canvas.width, 1)) / F32(max(canvas.height, 1))
   report(session.status())
-  scene.draw(canvas, session.world, session.hands.chosen)
+  scene.draw(canvas, session)
 }
 
 fn report(latest: Status) {

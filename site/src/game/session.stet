@@ -1,6 +1,7 @@
 // All that goes on behind the page: which street is open, who's playing it and for how long.
 import ../physics/kinds { Kind }
 import ../physics/units { ticks_per_second }
+import ./crowd { Person }
 import ./hands { Hands, Move }
 import ./plumber { Plumber }
 import ./streets
@@ -16,6 +17,7 @@ pub type Session {
   street: Size,
   pub readonly world: World,
   pub readonly hands: Hands = Hands(),
+  pub readonly people: List<Person> = crowd.gather(),
   plumber: Plumber? = none,
   was_helped: Bool = false,
   has_started: Bool = false,
@@ -68,6 +70,7 @@ fn Session.call_plumber(edit self) {
 pub fn Session.step(edit self) {
   if edit @plumber is some(plumber) { plumber.work(edit @world) }
   @world.step()
+  crowd.step(edit @people, @world)
   if @ticks_since_finish is some(ticks) {
     @ticks_since_finish = ticks + 1
     if ticks >= ticks_to_admire and @plumber is not none { @tour_on() }

@@ -25,6 +25,7 @@ pub data Toy {
   drops_touching: Size = 0,
   is_in_place: Bool = false,
   dry_ticks: Int = 0,
+  ticks_delivered: Int = 0,
   stranded_ticks: Int = 0,
 }
 
@@ -104,6 +105,7 @@ fn World.look_after(edit self, k: Size, met: [Contact]) {
 
 fn Toy.note(edit self, seen: Sighting) {
   @delivery.watch(seen)
+  @ticks_delivered = if @delivery.is_done { @ticks_delivered + 1 } else { 0 }
   @is_in_place = seen.is_in_place
   @dry_ticks = if seen.drops_touching == 0 { @dry_ticks + 1 } else { 0 }
 }
