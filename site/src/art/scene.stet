@@ -5,6 +5,7 @@ import shading { Camera2d, Rgb, Vec2, black, transparent }
 import ../game/session { Session }
 import ../physics/units { tick_seconds }
 import ./books
+import ./confetti
 import ./framing
 import ./ground
 import ./guides
@@ -35,6 +36,7 @@ pub fn draw(canvas: HTMLCanvasElement, session: Session) {
     pass.camera = camera
     pass.fill(pixel => wet_street(street, drops, pixel.position_2d(), camera, light))
     guides.draw(edit pass, world.fountains, session.hands.chosen, light)
+    confetti.draw(edit pass, world)
   })
 }
 
