@@ -11,6 +11,7 @@
 html, body { margin: 0; height: 100%; overflow: hidden; background: #2b7fd4; }
 main { color: var(--ink); user-select: none; }
 canvas { position: fixed; inset: 0; width: 100%; height: 100%; touch-action: none; cursor: grab; }
+canvas:focus { outline: none; }
 canvas:active { cursor: grabbing; }
 
 .panel { background: var(--paper); border-radius: 16px; box-shadow: 0 3px 0 #d9c49a, 0 6px 18px #0a1a4040; }
@@ -54,6 +55,7 @@ canvas:active { cursor: grabbing; }
 
 .hint { flex: 0 0 100%; margin: 0; text-align: center; text-wrap: balance; color: white; }
 .hint span { display: inline-block; padding: 4px 14px; border-radius: 14px; background: #10244ab0; }
+.toy-box { order: 3; flex-wrap: wrap; justify-content: center; margin: 0 auto; }
 .finished {
   position: absolute; top: calc(100% + 12px); left: 50%; translate: -50%;
   width: max-content; max-width: 100%; padding: 14px 26px 18px; text-align: center;

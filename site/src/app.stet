@@ -25,6 +25,8 @@ view Page() {
     on.keydown={if @listener.press(event, @commands) is some(order) { play.give(order) }}
   >
     <canvas
+      id="street"
+      tabindex="-1"
       role="img"
       aria-label="A toy street, where jets from a burst water main hold toys in the air."
       on.mount={await play.run(element)}

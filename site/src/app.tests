@@ -207,3 +207,16 @@ test "the plumber parks the car on the roof, and that sets no record" {
   tab.click("How to play")
   expect tab.is_visible("Cover or open hole 3")
 }
+
+test "the playground shows its toys, and one that's dropped in" {
+  set_time_limit(5m)
+  tab = open_game()
+  go_to(tab, "8. Playground")
+  expect hue_at(tab, -10.4, 1.2) == :yellow and hue_at(tab, 6.6, 1.2) == :green
+
+  tab.set_gpu_drawing(false)
+  for key in ["3", "5"] { tab.press(key) }
+  tab.click("Car")
+  play_for(tab, 10ms)
+  expect hue_at(tab, -11, 15.9) == :red
+}

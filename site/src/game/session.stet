@@ -10,7 +10,7 @@ import ./world { Toy, World }
 // The plumber admires a finished street for this long, and then goes on to the next.
 const ticks_to_admire = 300
 
-pub type Order = move(Move) | open(street: Size) | restart | toggle_plumber
+pub type Order = move(Move) | open(street: Size) | restart | toggle_plumber | drop_in(Kind)
 
 // The clock starts at the first move. `was_helped` says that the plumber has had a turn.
 pub type Session {
@@ -41,6 +41,7 @@ pub data Parcel { kind: Kind, stage: Stage }
 
 pub table Stage | label: Str {
   waiting       | "to deliver"
+  stranded      | "is stuck, and will be put back"
   splashed      | "is being splashed"
   settling      | "is settling"
   delivered     | "delivered"
@@ -57,12 +58,15 @@ pub fn Session.obey(edit self, order: Order) {
       @hands.make(move, edit @world.fountains)
     }
     :open(street) => self = Session(street)
+    :drop_in(kind) => if @world.street.is_playground() { @world.drop_in(kind) }
     :restart => self = Session(@street)
     :toggle_plumber => if @plumber is none { @call_plumber() } else { @plumber = none }
   }
 }
 
+// There's no work in the playground, so the plumber starts over from the first street.
 fn Session.call_plumber(edit self) {
+  if @world.street.is_playground() { self = Session(0) }
   (@plumber, @hands, @has_started) = (Plumber(), Hands(), true)
   if @ticks_since_finish is none { @was_helped = true }
 }
@@ -106,6 +110,7 @@ pub fn Session.status(self) -> Status {
 // A toy that's dry for a moment between two drops is still being splashed.
 fn stage_of(toy: Toy) -> Stage {
   if toy.delivery.is_done { return :delivered }
+  if toy.stranded_ticks > 60 { return :stranded }
   if not toy.is_in_place { return :waiting }
   if toy.dry_ticks < 30 { :splashed } else { :settling }
 }

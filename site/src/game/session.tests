@@ -36,3 +36,23 @@ test "a move takes over from the plumber, but the help isn't forgotten" {
   session.obey(:move(:lean(1)))
   expect not session.status().is_watching and session.status().was_helped
 }
+
+test "toys can be dropped only into the playground, which holds ten and is never finished" {
+  var street = Session(0), playground = Session(7)
+  street.obey(:drop_in(:car))
+  expect street.world.bodies.size == 2
+
+  for kind in Kind.all[..] + Kind.all { playground.obey(:drop_in(kind)) }
+  run_for(edit playground, 20)
+  expect playground.world.bodies.size == 10 and not playground.status().is_finished
+  expect playground.world.bodies.all(body => body.at.x.abs() < 18 and 0.4 < body.at.y < 12)
+
+  playground.obey(:toggle_plumber)
+  expect playground.status().street == 0 and playground.status().is_watching
+}
+
+test "the player is told why a toy on a roof doesn't count yet" {
+  toy = Session(0).world.toys[0]
+  expect stage_of(Toy { ..toy, stranded_ticks: 100 }) == :stranded
+  expect stage_of(Toy { ..toy, is_in_place: true, dry_ticks: 5 }) == :splashed
+}

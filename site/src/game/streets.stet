@@ -8,7 +8,8 @@ pub const half_length: F32 = 18
 // A toy that starts on the road at `x`. `roof` is the position of the house that it's meant for.
 pub data Errand { kind: Kind, x: F32, roof: Size? }
 
-// `hour` is the time of day when the street opens.
+// `hour` is the time of day when the street opens, and `covered` lists the holes that have lids
+// then.
 pub data Street {
   name: Text,
   hint: Text,
@@ -16,16 +17,20 @@ pub data Street {
   holes: List<F32>,
   houses: List<House>,
   errands: List<Errand>,
+  covered: List<Size> = [],
 }
+
+pub fn Street.is_playground(self) -> Bool { @errands.all(errand => errand.roof is none) }
 
 fn flat(x: F32, width: F32, height: F32) -> House { House { x, width, height, roof: :flat } }
 fn gable(x: F32, width: F32, height: F32) -> House { House { x, width, height, roof: :gable } }
 fn send(kind: Kind, x: F32, roof: Size) -> Errand { Errand { kind, x, roof } }
+fn leave(kind: Kind, x: F32) -> Errand { Errand { kind, x, roof: none } }
 
 pub const all: List<Street> = [
   Street {
     name: "Puddle Lane",
-    hint: "Drag a jet to lean it, and carry each ball to the roof with its picture.",
+    hint: "Drag a jet sideways to carry its ball to the roof with its picture. Tap a jet to cover it.",
     hour: 9,
     holes: [-5, 0, 5],
     houses: [
@@ -82,5 +87,14 @@ pub const all: List<Street> = [
     holes: [-9, -3.7, 3.7, 9],
     houses: [flat(-14.7, 6.6, 4.4), flat(0, 4.6, 3), flat(14.7, 6.6, 4.4)],
     errands: [send(:bowling_ball, 9, 1), send(:beach_ball, -3.7, 2), send(:duck, -9, 0)],
+  },
+  Street {
+    name: "Playground",
+    hint: "There's nothing to deliver here. Drop in some toys, and see what you can juggle.",
+    hour: 13,
+    holes: [-11, -6.6, -2.2, 2.2, 6.6, 11],
+    houses: [gable(-16.2, 3.6, 4.6), gable(16.2, 3.6, 6.4)],
+    errands: [leave(:duck, -11), leave(:car, -6.6), leave(:beach_ball, -2.2), leave(:bin, 6.6)],
+    covered: [1, 3, 5],
   },
 ]

@@ -1,5 +1,5 @@
 // One street in play: its water, its toys and their deliveries.
-import shading { Vec2, abs }
+import shading { Vec2, abs, vec2 }
 import ../physics/block { Block }
 import ../physics/body { Body }
 import ../physics/contacts { Contact }
@@ -11,9 +11,12 @@ import ../rules/delivery { Delivery, Sighting }
 import ../rules/water_main
 import ./gutter
 import ./streets { Errand, Street, half_length }
+import ../physics/kinds { Kind }
 
 // A toy that's been stuck somewhere for this long is put back on the road.
 const patience_ticks = 240
+
+const most_toys = 10
 
 // What a block of the scenery is part of.
 type Surface = road | end_wall | house(Size)
@@ -52,6 +55,7 @@ pub fn World.new(street: Street) -> World {
   }
 
   var world = World { street, fountains: Fountains(street.holes), scenery, surfaces }
+  for hole in street.covered { world.fountains.toggle(hole) }
   for errand in street.errands { world.add(errand, Body.on_road(errand.kind, errand.x)) }
   world
 }
@@ -61,6 +65,17 @@ fn end_wall(side: F32) -> Block { Block.box(side * (half_length + 5), 0, 10, 200
 fn World.add(edit self, errand: Errand, body: Body) {
   @bodies.push(body)
   @toys.push(Toy { errand })
+}
+
+// Lets a toy fall over one of the open holes. If the street is full, its oldest toy goes.
+pub fn World.drop_in(edit self, kind: Kind) {
+  if @toys.size >= most_toys { _ = (@toys.remove(0), @bodies.remove(0)) }
+  var hole = @tick % @street.holes.size
+  while not @fountains.main.is_open[hole] { hole = (hole + 1) % @street.holes.size }
+
+  var body = Body { ..Body(kind, vec2(@street.holes[hole], 16)), spin: 1 }
+  while not @has_room_for(body) { body.at.y += 1 }
+  @add(Errand { kind, x: body.at.x, roof: none }, body)
 }
 
 pub fn World.step(edit self) {
@@ -148,6 +163,5 @@ fn World.has_room_for(self, body: Body) -> Bool {
 }
 
 pub fn World.is_finished(self) -> Bool {
-  not @street.errands.is_empty()
-    and @toys.all(toy => toy.errand.roof is none or toy.delivery.is_done)
+  not @street.is_playground() and @toys.all(toy => toy.errand.roof is none or toy.delivery.is_done)
 }

@@ -1,6 +1,4 @@
 import random
-import shading { vec2 }
-import ../physics/kinds
 
 fn run_for(edit world: World, seconds: Int) {
   for _ in 0..seconds * 60 { world.step() }
@@ -78,7 +76,7 @@ test "a ball that sits on another toy isn't delivered" {
 }
 
 test "the gutter washes any fallen toy back to a hole, along the road" {
-  kind = each(kinds.Kind.all)
+  kind = each(Kind.all)
   var world = World(Street { ..streets.all[0], errands: [Errand { kind, x: 2, roof: 1 }] })
   world.fountains.toggle(1)
   start = world.bodies[0].at.y

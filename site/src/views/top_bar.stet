@@ -3,6 +3,7 @@ import icons { Icon }
 import widgets/menus
 import ../game/records { clock_face }
 import ../game/streets
+import ../physics/kinds { Kind }
 import ../play
 
 pub view TopBar(on.help) {
@@ -25,6 +26,7 @@ pub view TopBar(on.help) {
         <span>{streets.all[play.status.street].hint}</span>
       }
     </p>
+    if streets.all[play.status.street].is_playground() { <ToyBox/> }
     if play.status.is_finished { <Finished/> }
   </header>
 }
@@ -53,13 +55,19 @@ view Tools(on.help) {
   </div>
 }
 
+// The focus has to leave the menu, or it would take the number keys for itself.
+fn go_to(street: Size) {
+  play.give(:open(street))
+  Window.focus("street")
+}
+
 view StreetMenu() {
   <menus.Select aria-label="Street">
     view label() {
       "{play.status.street + 1}. {streets.all[play.status.street].name}"
     }
     for k, street in streets.all key k {
-      <menus.Option selected={k == play.status.street} on.click={play.give(:open(k))}>
+      <menus.Option selected={k == play.status.street} on.click={go_to(k)}>
         "{k + 1}. {street.name}"
         if play.best_time(k) is some(seconds) {
           <small class="muted">" best {clock_face(seconds)}"</small>
@@ -81,11 +89,18 @@ view Finished() {
         "That took {clock_face(play.status.seconds)}, and your best is {clock_face(best)}."
       }
     </p>
-    <button
-      class="primary"
-      on.click={play.give(:open((play.status.street + 1) % streets.all.size))}
-    >
+    <button class="primary" on.click={go_to((play.status.street + 1) % streets.all.size)}>
       "Next street"
     </button>
   </section>
+}
+
+view ToyBox() {
+  <div class="panel group toy-box" role="group" aria-label="Drop in a toy">
+    for kind in Kind.all {
+      <button class="ghost small" on.click={play.give(:drop_in(kind))}>
+        <Icon name={icons.plus}/>{kind.label}
+      </button>
+    }
+  </div>
 }
