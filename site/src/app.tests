@@ -220,3 +220,20 @@ test "the playground shows its toys, and one that's dropped in" {
   play_for(tab, 10ms)
   expect hue_at(tab, -11, 15.9) == :red
 }
+
+test "the game goes on with the sound on, and after the GPU has been away" {
+  set_time_limit(5m)
+  tab = open_game()
+  tab.set_gpu_drawing(false)
+  tab.click("Sound")
+  tab.press("2")
+  wait(200ms)
+  expect tab.attribute("Sound", "aria-pressed") == "true"
+  tab.lose_gpu(missing_for: 1s)
+  play_for(tab, 3s)
+  expect tab.texts(css(".valve")) == ["15", "0", "15"] and hue_at(tab, -10, -3.3) == :blue
+
+  tab.set_gpu_drawing(false)
+  tab.click("Sound")
+  expect tab.attribute("Sound", "aria-pressed") == "false"
+}

@@ -9,6 +9,7 @@ import ./game/records { Records }
 import ./game/session { Order, Session, Status }
 import ./game/streets
 import ./physics/units { ticks_per_second }
+import ./sound
 
 const most_pixels = 2_600_000
 
@@ -80,5 +81,6 @@ fn report(latest: Status) {
     @saved.change(it => it.note(streets.all[latest.street].name, latest.seconds))
   }
 
+  sound.follow(@status, latest)
   @status = latest
 }

@@ -2,7 +2,7 @@
 import gpu
 import graphics { RenderPass }
 import math { tau }
-import shading { Quad, Rgba, Vec2, abs, direction, noise, sin, smoothstep, srgb, vec2, white }
+import shading { Quad, Rgb, Rgba, Vec2, abs, direction, noise, sin, smoothstep, srgb, vec2, white }
 import ../physics/block { unrotate }
 import ../physics/body { Body }
 import ../physics/kinds { Kind }
@@ -46,7 +46,8 @@ pub fn portrait(kind: Kind, p: Vec2, softness: F32) -> Paint {
     :football => football(edit paint, p)
     :bowling_ball => bowling_ball(edit paint, p)
     :duck => duck(edit paint, p)
-    :bin => bin(edit paint, p)
+    :green_bin => bin(edit paint, p, green)
+    :orange_bin => bin(edit paint, p, orange)
     :piano => piano(edit paint, p)
     :car => car(edit paint, p)
   }
@@ -90,8 +91,8 @@ fn duck(edit paint: Paint, p: Vec2) {
   paint.fill(disc(p, 0.47, 0.88, 0.035), white)
 }
 
-fn bin(edit paint: Paint, p: Vec2) {
-  paint.piece(box(p, 0, 0.05, 1.28 + p.y * 0.1, 1.6, 0.18), green * (0.8 - p.x * 0.4))
+fn bin(edit paint: Paint, p: Vec2, color: Rgb) {
+  paint.piece(box(p, 0, 0.05, 1.28 + p.y * 0.1, 1.6, 0.18), color * (0.9 - p.x * 0.4))
   paint.darken(
     max(box(vec2(repeat(p.x, 0.28), p.y), 0, -0.05, 0.09, 0.95, 0.04), abs(p.x) - 0.45),
     0.4,

@@ -20,9 +20,9 @@ pub fn Plumber.new() -> Plumber { Plumber {} }
 
 // A toy is steadiest with no more water than it needs.
 table holes_to_open(kind: Kind) -> Size {
-  :beach_ball or :football       => 3
-  :duck or :bin or :bowling_ball => 2
-  :piano or :car                 => 1
+  :beach_ball or :football                            => 3
+  :duck or :green_bin or :orange_bin or :bowling_ball => 2
+  :piano or :car                                      => 1
 }
 
 pub fn Plumber.work(edit self, edit world: World) {

@@ -52,7 +52,7 @@ pub const all: List<Street> = [
     hour: 6.6,
     holes: [-6, -2, 2, 6],
     houses: [gable(-16, 4, 6.5), flat(-11, 6, 3), flat(11, 6, 4.4), gable(16, 4, 8.3)],
-    errands: [send(:bin, -6, 1), send(:bin, 2, 2)],
+    errands: [send(:green_bin, -6, 1), send(:orange_bin, 2, 2)],
   },
   Street {
     name: "Duck Crossing",
@@ -94,7 +94,17 @@ pub const all: List<Street> = [
     hour: 13,
     holes: [-11, -6.6, -2.2, 2.2, 6.6, 11],
     houses: [gable(-16.2, 3.6, 4.6), gable(16.2, 3.6, 6.4)],
-    errands: [leave(:duck, -11), leave(:car, -6.6), leave(:beach_ball, -2.2), leave(:bin, 6.6)],
+    errands: [
+      leave(:duck, -11), leave(:car, -6.6), leave(:beach_ball, -2.2), leave(:green_bin, 6.6),
+    ],
     covered: [1, 3, 5],
   },
 ]
+
+// A sign shows only a picture, so two toys that looked alike could be taken for each other.
+test "each toy in a street looks different, and has a flat roof of its own" {
+  street = all[each(0..all.size)]
+  roofs = street.errands.filter_map(errand => errand.roof)
+  expect Set.of(street.errands.map(errand => errand.kind)).size == street.errands.size
+  expect Set.of(roofs).size == roofs.size and roofs.all(k => street.houses[k].roof == :flat)
+}

@@ -68,8 +68,8 @@ test "a ball on the wrong roof isn't delivered, and is put back on the road" {
 test "a ball that sits on another toy isn't delivered" {
   var world = with_ball_at(10, 5.6)
   world.add(
-    Errand { kind: :bin, x: 0, roof: none },
-    Body { ..Body(:bin, vec2(10, 3.9)), facing: vec2(0, 1) },
+    Errand { kind: :green_bin, x: 0, roof: none },
+    Body { ..Body(:green_bin, vec2(10, 3.9)), facing: vec2(0, 1) },
   )
   run_for(edit world, 3)
   expect world.bodies[0].is_still() and not world.toys[0].delivery.is_done

@@ -8,7 +8,8 @@ pub table Kind | label: Str     | mass: F32 | curl: F32 | bounce: F32 {
   football     | "Football"     | 235       | 0.95      | 0.35
   bowling_ball | "Bowling ball" | 520       | 0.95      | 0.1
   duck         | "Rubber duck"  | 320       | 0.9       | 0.3
-  bin          | "Bin"          | 330       | 0.85      | 0.15
+  green_bin    | "Green bin"    | 330       | 0.85      | 0.15
+  orange_bin   | "Orange bin"   | 330       | 0.85      | 0.15
   piano        | "Piano"        | 620       | 0.8       | 0.05
   car          | "Car"          | 860       | 0.8       | 0.1
 }
@@ -20,7 +21,7 @@ pub fn Kind.blocks(self) -> List<Block> {
     :football => [Block.ball(0, 0, 0.72)]
     :bowling_ball => [Block.ball(0, 0, 0.68)]
     :duck => [Block.box(0, -0.05, 1.9, 1.3, 0.63), Block.ball(0.35, 0.7, 0.5)]
-    :bin => [Block.box(0, 0.15, 1.4, 1.8, 0.22)]
+    :green_bin | :orange_bin => [Block.box(0, 0.15, 1.4, 1.8, 0.22)]
     :piano => [Block.box(0, 0.1, 2.3, 1.9, 0.3)]
     :car => [
       Block.box(0, 0.1, 4, 0.9, 0.4),

@@ -29,7 +29,7 @@ test "a ball that's put on a piano is propped up by it, and not the other way ar
 }
 
 test "a shove off the center twists a toy as well as moving it" {
-  var bin = Body(:bin, vec2(0, 5))
+  var bin = Body(:green_bin, vec2(0, 5))
   bin.shove(vec2(0.5, 4), vec2(0, bin.kind.mass))
   expect bin.velocity == vec2(0, 1) and bin.spin > 0
 }

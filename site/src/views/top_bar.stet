@@ -5,6 +5,7 @@ import ../game/records { clock_face }
 import ../game/streets
 import ../physics/kinds { Kind }
 import ../play
+import ../sound
 
 pub view TopBar(on.help) {
   <header class="top-bar">
@@ -40,6 +41,15 @@ view Tools(on.help) {
       on.click={play.give(:toggle_plumber)}
     >
       <Icon name={icons.wrench}/>"Watch"
+    </button>
+    <button
+      class="ghost icon"
+      aria-label="Sound"
+      aria-pressed={sound.is_on}
+      data-tip="Turn the sound on or off"
+      on.click={await sound.toggle(play.status)}
+    >
+      <Icon name={if sound.is_on { icons.volume_2 } else { icons.volume_x }}/>
     </button>
     <button
       class="ghost icon"
