@@ -4,6 +4,7 @@ import shading { Vec2, abs, clamp }
 import ../physics/body { Body }
 import ../physics/fountains { Fountains }
 import ../physics/kinds { Kind }
+import ../physics/units { ticks_per_second }
 import ./gutter
 import ./house { House }
 import ./world { World }
@@ -14,7 +15,7 @@ const longest_lead: F32 = 1.7
 // One toy's trip. `carrier` is the hole whose jet has it now.
 data Trip { toy: Size, roof: House, carrier: Size, has_risen: Bool = false }
 
-pub type Plumber { trip: Trip? = none }
+pub type Plumber { trip: Trip? = none, ticks_worked: Int = 0 }
 
 pub fn Plumber.new() -> Plumber { Plumber {} }
 
@@ -25,7 +26,11 @@ table holes_to_open(kind: Kind) -> Size {
   :piano or :car                                      => 1
 }
 
+// A player can leave a muddle that's beyond the plumber, such as one toy spraying another.
+pub fn Plumber.has_given_up(self) -> Bool { @ticks_worked > 100 * ticks_per_second }
+
 pub fn Plumber.work(edit self, edit world: World) {
+  @ticks_worked += 1
   if @trip is none or (@trip is some(last) and world.toys[last.toy].delivery.is_done) {
     @trip = next_trip(world)
   }

@@ -77,15 +77,21 @@ pub fn Session.step(edit self) {
   crowd.step(edit @people, @world)
   if @ticks_since_finish is some(ticks) {
     @ticks_since_finish = ticks + 1
-    if ticks >= ticks_to_admire and @plumber is not none { @tour_on() }
+    if ticks >= ticks_to_admire and @plumber is not none {
+      @send_plumber_to((@street + 1) % streets.all.size)
+    }
   } else {
     if @has_started { @ticks_played += 1 }
-    if @world.is_finished() { @ticks_since_finish = 0 }
+    if @world.is_finished() {
+      @ticks_since_finish = 0
+    } else if @plumber is some(plumber) and plumber.has_given_up() {
+      @send_plumber_to(copy @street)
+    }
   }
 }
 
-fn Session.tour_on(edit self) {
-  self = Session((@street + 1) % streets.all.size)
+fn Session.send_plumber_to(edit self, street: Size) {
+  self = Session(street)
   @call_plumber()
 }
 

@@ -56,3 +56,15 @@ test "the player is told why a toy on a roof doesn't count yet" {
   expect stage_of(Toy { ..toy, stranded_ticks: 100 }) == :stranded
   expect stage_of(Toy { ..toy, is_in_place: true, dry_ticks: 5 }) == :splashed
 }
+
+test "a plumber who gets nowhere starts the street again" {
+  set_time_limit(120s)
+  var session = Session(0)
+  session.obey(:toggle_plumber)
+  for _ in 0..102 {
+    session.world = World(streets.all[0])
+    run_for(edit session, 1)
+  }
+
+  expect session.status().seconds == 1 and session.status().is_watching
+}
