@@ -194,7 +194,7 @@ test "the plumber parks the car on the roof, and that sets no record" {
   expect tab.is_visible("The plumber helped, so this time isn't a record.")
   expect tab.stored(:local, "records") is none
 
-  // The sky is orange here, so anything green is confetti.
+  // Anything green in the sky is confetti.
   play_for(tab, 400ms)
   expect List
     .filled_by(200, k => hue_at(tab, 6 + F32(k % 25) * 0.2, 8 + F32(k / 25) * 0.3))

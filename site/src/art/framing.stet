@@ -9,7 +9,7 @@ const highest: F32 = 19
 // The camera's height is negative, since the world's y runs up and the window's runs down.
 pub fn camera_for(aspect: F32) -> Camera2d {
   height = max(highest - lowest, least_width / aspect)
-  top = highest + (height - (highest - lowest)) * 0.68
+  top = highest + (height - (highest - lowest)) * 0.8
   Camera2d { top_left: vec2(height * aspect / -2, top), size: vec2(height * aspect, -height) }
 }
 

@@ -1,7 +1,7 @@
 // Paints houses, both the ones that toys can land on and the ones across the road.
 import gpu
 import graphics { RenderPass }
-import shading { Quad, Rgb, Rgba, Vec2, abs, floor, noise, round, smoothstep, vec2, white }
+import shading { Quad, Rgb, Rgba, Vec2, abs, floor, noise, round, smoothstep, sqrt, vec2, white }
 import ../game/house { House, rim_height, rim_width }
 import ../game/streets { Street }
 import ./colors { brass, bright, cream, glass, green, ink, lamplight, pink }
@@ -47,11 +47,11 @@ fn Facade.color_at(self, at: Vec2, light: Light) -> Rgba {
   paint.piece(walls, @wall * grain(at) * (1 - 0.3 * smoothstep(-0.8, 0, p.y - @house.height)))
   paint.darken(max(walls, p.y - 0.3), 0.25)
   if @house.roof == :gable { @paint_gable(edit paint, p) } else { @paint_flat_roof(edit paint, p) }
-  lit = @paint_openings(edit paint, p)
+  lit = @paint_openings(edit paint, p, light.night)
 
   paint.light(light.at(at))
   paint.stain(-1, light.haze(), @haze)
-  paint.glaze(lamplight, lit * light.night * (1 - @haze))
+  paint.glaze(lamplight, lit * (1 - @haze))
   paint.color
 }
 
@@ -82,8 +82,8 @@ fn Facade.paint_flat_roof(self, edit paint: Paint, p: Vec2) {
 }
 
 // The front is a grid of bays, each with a window or the door. Returns how much of the pixel is a
-// pane that's lit at night.
-fn Facade.paint_openings(self, edit paint: Paint, p: Vec2) -> F32 {
+// pane that's lit. The windows light up one by one as night falls.
+fn Facade.paint_openings(self, edit paint: Paint, p: Vec2, night: F32) -> F32 {
   (columns, rows) = (floor(@house.width / 1.5), max(floor((@house.height - 0.5) / storey), 1))
   bay_size = vec2((@house.width - 0.3) / columns, (@house.height - 0.5) / rows)
   from_corner = p + vec2(@house.width / 2 - 0.15, 0)
@@ -98,7 +98,7 @@ fn Facade.paint_openings(self, edit paint: Paint, p: Vec2) -> F32 {
 
   luck = noise(bay * 7 + @house.x * 3)
   panes = paint_window(edit paint, local, luck)
-  if luck > 0.35 { panes } else { 0 }
+  if night > 0 and luck > 1 - sqrt(night) * 0.7 { panes } else { 0 }
 }
 
 fn paint_door(edit paint: Paint, p: Vec2, color: Rgb) {

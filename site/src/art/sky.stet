@@ -36,7 +36,13 @@ fn backdrop(p: Vec2, light: Light) -> Rgb {
       - sin(p.x * (0.17 + layer * 0.06) + layer * 2.4)
       - sin(p.x * 0.43 + layer) * 0.35
     paint.shadow(ridge, 0.4, 0.2)
-    paint.fill(ridge, (meadow * light.ambient).mix(light.horizon * 0.7, 0.75 - layer * 0.25))
+    paint.fill(
+      ridge,
+      (meadow * light.ambient).mix(
+        light.horizon.mix(light.zenith, 0.55) * 0.8,
+        0.75 - layer * 0.25,
+      ),
+    )
   }
 
   paint.color.rgb()
@@ -67,7 +73,7 @@ fn hang_sun(edit paint: Paint, p: Vec2, light: Light) {
 }
 
 fn hang_moon(edit paint: Paint, p: Vec2, light: Light) {
-  hang(edit paint, p, cream, 0.15 * light.night)
+  hang(edit paint, p - vec2(0, 1.2), cream, 0.15 * light.night)
   paint.glow(cream * (0.1 * exp(p.length() / -2) * light.night))
   paint.fill(max(disc(p, 0, 0, 1.3), -disc(p, 0.75, 0.3, 1.05)), cream)
 }

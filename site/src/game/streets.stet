@@ -74,7 +74,7 @@ pub const all: List<Street> = [
   },
   Street {
     name: "No Parking",
-    hint: "Only the whole main can lift a car. To pass it on, open one hole and cover the other.",
+    hint: "A car needs the whole main. To pass it on, open one hole and cover the other.",
     hour: 17.3,
     holes: [-8, -3.5, 1],
     houses: [gable(-15.2, 5.6, 8.2), flat(8.3, 9, 2.8), gable(15.4, 5.2, 6.4)],
