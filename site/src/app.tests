@@ -17,16 +17,17 @@ fn open_game() -> BrowserTab {
   tab.resize(width, height)
   tab.visit("/")
   tab.set_frame_rate(15)
-  play_for(tab, 100ms)
+  tab.set_gpu_drawing(false)
+  wait(100ms)
   tab
 }
 
 // The tests' GPU is slow, so only the last frames are drawn.
 fn play_for(tab: BrowserTab, time: Duration) {
-  tab.set_gpu_drawing(false)
   wait(time)
   tab.set_gpu_drawing(true)
   wait(140ms)
+  tab.set_gpu_drawing(false)
 }
 
 fn on_canvas(x: F32, y: F32) -> (F64, F64) {
@@ -94,6 +95,7 @@ test "the balls ride on their jets" {
 test "the houses stand between the books, and each marked roof shows its own toy" {
   set_time_limit(5m)
   tab = open_game()
+  play_for(tab, 0s)
   expect hue_at(tab, -18.8, 8) == :green and hue_at(tab, 18.8, 5) == :red
   expect hue_at(tab, 11.5, 0.7) == :red and hue_at(tab, -15.7, 7.8) == :yellow
   expect shows_beach_ball(tab, 10.3, 6.9) and not shows_beach_ball(tab, -10.3, 8.3)
@@ -102,6 +104,7 @@ test "the houses stand between the books, and each marked roof shows its own toy
 test "people are out by day, and the lamps are lit under a dark sky at night" {
   set_time_limit(5m)
   tab = open_game()
+  play_for(tab, 0s)
   expect hue_at(tab, crowd.gather()[9].x, 1) == :yellow
   go_to(tab, "7. Lantern Square")
   expect hue_at(tab, 2.5, 17.5) == :dark and hue_at(tab, 3, 4.3) is :white | :yellow
@@ -122,6 +125,7 @@ fn drag(tab: BrowserTab, from: F32, to: F32) {
 test "a tap puts a lid on a hole, and the other jets lift their balls higher" {
   set_time_limit(5m)
   tab = open_game()
+  play_for(tab, 0s)
   expect tab.texts(css(".valve")) == ["10", "10", "10"] and hue_at(tab, 0, 0.07) != :red
   drag(tab, 0, 0)
   play_for(tab, 9s)
@@ -129,7 +133,6 @@ test "a tap puts a lid on a hole, and the other jets lift their balls higher" {
   expect hue_at(tab, 0, 0.07) == :red and wetness(tab, 0, 0.2, 1) < 5
   expect shows_beach_ball(tab, 5, 10.8)
 
-  tab.set_gpu_drawing(false)
   tab.click("Cover hole 1")
   wait(100ms)
   expect tab.texts(css(".valve")) == ["0", "0", "30"]
@@ -151,7 +154,6 @@ test "a drag leans a jet, and dots show its aim" {
 }
 
 fn go_to(tab: BrowserTab, street: Str) {
-  tab.set_gpu_drawing(false)
   tab.click("Street")
   tab.click(street)
   play_for(tab, 100ms)
@@ -160,11 +162,11 @@ fn go_to(tab: BrowserTab, street: Str) {
 test "a player delivers both balls, gets a record and goes on to the next street" {
   set_time_limit(5m)
   tab = open_game()
-  play_for(tab, 4s)
+  wait(4s)
   expect tab.texts(css(".parcels li")) == ["Beach ball to deliver", "Football to deliver"]
   drag(tab, 5, 10)
   drag(tab, -5, -10)
-  play_for(tab, 9s)
+  wait(9.6s)
   expect not tab.is_visible("All delivered!")
   for key in ["1", "3"] { tab.press(key) }
   play_for(tab, 12s)
@@ -173,7 +175,6 @@ test "a player delivers both balls, gets a record and goes on to the next street
   expect tab.is_visible("All delivered!") and tab.texts(css(".clock")) == ["0:13"]
   expect tab.is_visible("That took 0:13, and your best is 0:13.")
 
-  tab.set_gpu_drawing(false)
   tab.click("Next street")
   wait(100ms)
   expect tab.texts(css(".sum")) == ["6 + 6 + 6 + 6 + 6 = 30 drops a tick"]
@@ -189,7 +190,6 @@ test "the plumber parks the car on the roof, and that sets no record" {
   go_to(tab, "6. No Parking")
   expect hue_at(tab, -2.8, 0.9) == :red
   tab.click("Watch")
-  tab.set_gpu_drawing(false)
   expect becomes_true(60s, () => tab.is_visible("Car delivered"))
   expect tab.is_visible("The plumber helped, so this time isn't a record.")
   expect tab.stored(:local, "records") is none
@@ -199,7 +199,6 @@ test "the plumber parks the car on the roof, and that sets no record" {
   expect List
     .filled_by(200, k => hue_at(tab, 6 + F32(k % 25) * 0.2, 8 + F32(k / 25) * 0.3))
     .has(:green)
-  tab.set_gpu_drawing(false)
 
   tab.click("Start again")
   wait(100ms)
@@ -214,7 +213,6 @@ test "the playground shows its toys, and one that's dropped in" {
   go_to(tab, "8. Playground")
   expect hue_at(tab, -10.4, 1.2) == :yellow and hue_at(tab, 6.6, 1.2) == :green
 
-  tab.set_gpu_drawing(false)
   for key in ["3", "5"] { tab.press(key) }
   tab.click("Car")
   play_for(tab, 10ms)
@@ -224,7 +222,6 @@ test "the playground shows its toys, and one that's dropped in" {
 test "the game goes on with the sound on, and after the GPU has been away" {
   set_time_limit(5m)
   tab = open_game()
-  tab.set_gpu_drawing(false)
   tab.click("Sound")
   tab.press("2")
   wait(200ms)
@@ -233,7 +230,6 @@ test "the game goes on with the sound on, and after the GPU has been away" {
   play_for(tab, 3s)
   expect tab.texts(css(".valve")) == ["15", "0", "15"] and hue_at(tab, -10, -3.3) == :blue
 
-  tab.set_gpu_drawing(false)
   tab.click("Sound")
   expect tab.attribute("Sound", "aria-pressed") == "false"
 }
