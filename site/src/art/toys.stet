@@ -145,3 +145,9 @@ test "each toy is painted where its body is" {
     if gap > 0.28 { expect cover == 0 }
   }
 }
+
+test "a toy's picture turns with its body" {
+  car = Figure { kind: :car, at: vec2(3, 5), facing: vec2(0.8, 0.6), reach: 2 }
+  noon = Light(12, 0, 0.01)
+  expect car.color_at(vec2(4.4, 6.1), noon).a == 1 and car.color_at(vec2(4.4, 3.9), noon).a == 0
+}

@@ -118,3 +118,21 @@ test "however the holes are worked, the toys stay in the street and out of the h
     }
   }
 }
+
+test "a car with one wheel on its roof and the other on a bin isn't delivered" {
+  var world = World(streets.all[5])
+  for hole in [1, 2] { world.fountains.toggle(hole) }
+  world.bodies[0] = Body { ..Body(:car, vec2(8.7, 4.2)), facing: vec2(0.8, 0.6) }
+  bin = Body { ..Body(:green_bin, vec2(10, 3.5)), facing: vec2(0, 1) }
+  world.add(Errand { kind: :green_bin, x: 0, roof: none }, bin)
+  run_for(edit world, 3)
+  expect world.bodies[0].is_still() and world.toys[0].is_in_place and world.toys[0].dry_ticks > 90
+  expect not world.toys[0].delivery.is_done
+}
+
+test "a ball that's rolling along its roof hasn't begun to rest" {
+  var world = with_ball_at(9, 4.15)
+  (world.bodies[0].velocity, world.bodies[0].spin) = (vec2(3, 0), -3)
+  for _ in 0..20 { world.step() }
+  expect world.toys[0].is_in_place and world.toys[0].delivery.rested_ticks == 0
+}
