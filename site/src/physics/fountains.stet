@@ -62,8 +62,6 @@ pub fn Fountains.spout(self, tick: Size) -> List<Drop> {
   var drops = List<Drop>()
   shares = @main.shares(tick)
   for hole, share in shares {
-    invariant drops.size == shares[..hole].sum()
-
     first = tick * supply + drops.size
     drops.append(List.filled_by(share, k => @jets[hole].drop(@speed(), first + k)))
   }

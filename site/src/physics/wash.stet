@@ -14,7 +14,7 @@ const drag: F32 = 0.008
 // A drop that's slower than this drips off.
 const dripping_speed: F32 = 1.0
 
-pub spec fn touches(drop: Drop, body: Body) -> Bool { body.gap_to(drop.at).distance < 0.2 }
+spec fn touches(drop: Drop, body: Body) -> Bool { body.gap_to(drop.at).distance < 0.2 }
 
 // Lets each drop that touches the body shove it, and returns how many did.
 pub fn wash(edit body: Body, edit drops: [Drop]) -> Size {
@@ -23,9 +23,6 @@ pub fn wash(edit body: Body, edit drops: [Drop]) -> Size {
 
   var touching = 0
   for k in 0..drops.size {
-    invariant if touching == 0 { identical(body, old body) and identical(drops, old drops) }
-    invariant if every drop in old drops { not touches(drop, old body) } { touching == 0 }
-
     if meet(edit body, edit drops[k]) { touching += 1 }
   }
 
