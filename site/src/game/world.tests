@@ -1,4 +1,5 @@
 import random
+import shading { direction }
 
 fn run_for(edit world: World, seconds: Int) {
   for _ in 0..seconds * 60 { world.step() }
@@ -135,4 +136,51 @@ test "a ball that's rolling along its roof hasn't begun to rest" {
   (world.bodies[0].velocity, world.bodies[0].spin) = (vec2(3, 0), -3)
   for _ in 0..20 { world.step() }
   expect world.toys[0].is_in_place and world.toys[0].delivery.rested_ticks == 0
+}
+
+// A toy on the wide roof in No Parking, which just reaches the middle of it from one side, and is
+// tipped toward that by an angle.
+fn tipped(kind: Kind, side: F32, angle: F32) -> Body {
+  body = Body { ..Body(kind, vec2(0, 0)), facing: direction(angle * side) }
+  var out: F32 = 0, down: F32 = 0
+  for part in body.placed_blocks() {
+    out = max(out, part.extent().x - part.center.x * side)
+    down = max(down, part.extent().y - part.center.y)
+  }
+
+  Body { ..body, at: vec2(8.3 + side * out, 2.8 + down) }
+}
+
+// No Parking, with just these toys in it and the water far from the roof, which is meant for one of
+// them.
+fn on_the_wide_roof(bodies: [Body], wanted: Size) -> World {
+  var world = World(Street { ..streets.all[5], errands: [], covered: [1, 2] })
+  for k, body in bodies {
+    world.add(Errand { kind: body.kind, x: 0, roof: if k == wanted { 1 } else { none } }, body)
+  }
+
+  world
+}
+
+test "a toy isn't delivered until it would stay as it is without the others" {
+  set_time_limit(120s)
+  angle: F32 = each(1, 1.2)
+  leaner = tipped(each(Kind.green_bin, Kind.piano), 1, angle)
+  prop = tipped(each(Kind.bowling_ball, Kind.orange_bin, Kind.piano), -1, angle * each(0, 1))
+  k = each(0, 1)
+  var world = on_the_wide_roof(if k == 0 { [leaner, prop] } else { [prop, leaner] }, k)
+  while world.tick < 480 and not world.toys[k].delivery.is_done { world.step() }
+  expect world.toys[k].delivery.is_done
+
+  var alone = on_the_wide_roof([world.bodies[k]], 0)
+  run_for(edit alone, 1)
+  expect (alone.bodies[0].at - world.bodies[k].at).length() < 0.02
+}
+
+test "a toy with a stray one against its side stays on its roof, and counts once that has gone" {
+  var world = on_the_wide_roof([tipped(:piano, 1, 0), tipped(:green_bin, -1, 0)], 0)
+  run_for(edit world, 3)
+  expect world.toys[0].delivery.rested_ticks == 0 and world.toys[0].stranded_ticks == 0
+  run_for(edit world, 3)
+  expect world.toys[0].delivery.is_done and world.bodies[1].at.y < 1
 }

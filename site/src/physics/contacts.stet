@@ -60,7 +60,14 @@ fn corners_touching(part: Block, other: Block) -> List<(Vec2, Vec2, F32)> {
 }
 
 // Whether this is a place where another toy is underneath the given one.
-pub fn Contact.props_up(self, body: Size) -> Bool {
+pub fn Contact.carries(self, body: Size) -> Bool {
   :body(other) = @partner else return false
   (@body == body and @normal.y > 0.3) or (other == body and @normal.y < -0.3)
+}
+
+// Whether another toy may be holding the given one up here. A toy can lean on one that's beside it,
+// so only one that lies on top is sure to be no help.
+pub fn Contact.props_up(self, body: Size) -> Bool {
+  :body(other) = @partner else return false
+  (@body == body and @normal.y > -0.7) or (other == body and @normal.y < 0.7)
 }
