@@ -233,3 +233,15 @@ test "the game goes on with the sound on, and after the GPU has been away" {
   tab.click("Sound")
   expect tab.attribute("Sound", "aria-pressed") == "false"
 }
+
+test "the valves show each hole's average, even where the supply doesn't divide evenly" {
+  set_time_limit(5m)
+  tab = open_game()
+  go_to(tab, "2. Relay Road")
+  tab.click("Cover hole 2")
+  wait(100ms)
+  expect tab.texts(css(".valve")) == ["7.5", "0", "7.5", "7.5", "7.5"]
+  expect tab.texts(css(".sum")) == ["7.5 + 0 + 7.5 + 7.5 + 7.5 = 30 drops a tick"]
+  expect tab.attribute("Cover hole 2", "aria-pressed") == "true"
+  expect tab.attribute("Cover hole 3", "aria-pressed") == "false"
+}

@@ -36,7 +36,7 @@ pub data Status {
   was_helped: Bool,
 }
 
-pub data Hole { x: F32, is_open: Bool }
+pub data Hole { x: F32, is_open: Bool, drops_a_tick: F64 }
 pub data Parcel { kind: Kind, stage: Stage }
 
 pub table Stage | label: Str {
@@ -102,6 +102,7 @@ pub fn Session.status(self) -> Status {
     holes: List.filled_by(fountains.jets.size, k => Hole {
       x: fountains.jets[k].x,
       is_open: fountains.main.is_open[k],
+      drops_a_tick: fountains.main.mean_share(k),
     }),
     parcels: @world.toys
       .filter(toy => toy.errand.roof is not none)

@@ -64,6 +64,12 @@ pub fn Main.shares(self, tick: Size) -> List<Size> {
   shares
 }
 
+// How many drops leave a hole in a tick, on average, once every open hole has had its turn.
+pub fn Main.mean_share(self, hole: Size) -> F64 {
+  round = List.filled_by(@open_count(), tick => @shares(tick)[hole])
+  F64(round.sum()) / F64(round.size)
+}
+
 // An open hole is less than one drop from an equal share, and a covered one gets nothing.
 spec fn is_fair(share: Int, is_open: Bool, open_count: Int) -> Bool {
   if is_open { (share - 1) * open_count < supply < (share + 1) * open_count } else { share == 0 }

@@ -24,3 +24,20 @@ test "covering the last hole blows every lid off, but covering one twice doesn't
   main.cover(1)
   expect main.is_open == [true, true]
 }
+
+test "however the lids are set, the open holes have equal shares over a second" {
+  holes = each(1..=most_holes)
+  lids = each(0..(1 << holes) - 1)
+  var main = Main(holes), open = holes
+  for hole in 0..holes {
+    if ((lids >> hole) & 1) == 0 { continue }
+    main.cover(hole)
+    open -= 1
+  }
+
+  for hole, is_open in main.is_open {
+    expected = if is_open { 30 / F64(open) } else { 0 }
+    expect main.mean_share(hole) == expected
+    expect F64(List.filled_by(60, tick => main.shares(1001 + tick)[hole]).sum()) == expected * 60
+  }
+}

@@ -6,12 +6,7 @@ import ../play
 import ../rules/water_main { supply }
 
 pub view Valves() {
-  live open_count = play.status.holes.count(hole => hole.is_open)
-  live shares = play.status.holes.map(hole => if hole.is_open {
-    "{F64(supply) / F64(@open_count)}"
-  } else {
-    "0"
-  })
+  live shares = play.status.holes.map(hole => "{hole.drops_a_tick}")
 
   for k, hole in play.status.holes key k {
     place = framing.to_window(play.aspect, vec2(hole.x, main_level)) * 100
