@@ -79,6 +79,21 @@ pub fn World.drop_in(edit self, kind: Kind) {
 }
 
 pub fn World.step(edit self) {
+  claim @tick == old @tick + 1 and @fountains.main == old @fountains.main
+
+  // Supply: 30 drops join the others before they all fly, and none is added or lost after that.
+  claim fly.calls.size == 1
+  claim before fly(water, _) {
+    water.size == old @drops.size + 30
+      and any Fountains.spout(fountains, tick) returned fresh {
+        fountains.main == old @fountains.main
+          and tick == old @tick + 1
+          and identical(water, old @drops + fresh)
+      }
+  }
+
+  claim every fly(water, _) returned _ { @drops.size == water.size }
+
   @tick += 1
   @swing_jets()
   @pour()

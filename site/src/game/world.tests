@@ -184,3 +184,32 @@ test "a toy with a stray one against its side stays on its roof, and counts once
   run_for(edit world, 3)
   expect world.toys[0].delivery.is_done and world.bodies[1].at.y < 1
 }
+
+test "in every tick, 30 drops rise into the street, each from a hole whose share it is" {
+  var world = World(Street { ..streets.all[7], errands: [], covered: [] })
+
+  // The sixth lid blows them all off.
+  for lid in [1, 4, 0, 3, 5, 2, 3] {
+    for _ in 0..150 {
+      world.step()
+      fresh = world.drops.filter(it => it.ticks_left == drop.lifetime - 1)
+      expect fresh.size == 30 and fresh.all(it => it.phase == :jet and it.velocity.y > 8)
+      for hole, share in world.fountains.main.shares(world.tick) {
+        expect fresh.count(it => abs(it.at.x - world.street.holes[hole]) < 0.5) == share
+      }
+    }
+
+    world.fountains.toggle(lid)
+  }
+}
+
+test "each lid that goes on throws the water from an open hole higher" {
+  var world = World(Street { ..streets.all[7], errands: [], covered: [] }), last_top: F32 = 0
+  for lid in 0..6 {
+    run_for(edit world, 4)
+    top = world.drops.filter(it => it.at.x > 9).map(it => it.at.y).max() else 0
+    expect top > last_top + 1
+    last_top = top
+    world.fountains.toggle(lid)
+  }
+}

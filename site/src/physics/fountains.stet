@@ -18,6 +18,7 @@ pub data Jet { x: F32, lean: F32 = 0, aim: F32 = 0 }
 // `head` is how high the water rises now. It takes a moment to catch up with the main's.
 pub type Fountains { pub readonly main: Main, pub readonly jets: List<Jet>, pub readonly head: F32 }
   claim @jets.size == @main.is_open.size
+  claim every method except [toggle] { @main == old @main }
 
 pub fn Fountains.new(holes: [F32]) -> Fountains {
   require 1 <= holes.size <= water_main.most_holes
@@ -27,6 +28,13 @@ pub fn Fountains.new(holes: [F32]) -> Fountains {
 }
 
 pub fn Fountains.toggle(edit self, hole: Size) {
+  require hole < @jets.size
+  spec blows = old @main.is_open[hole] and old @main.open_count() == 1
+  claim identical(@jets, old @jets)
+  claim every k, was_open in old @main.is_open {
+    @main.is_open[k] == (blows or if k == hole { not was_open } else { was_open })
+  }
+
   if @main.is_open[hole] { @main.cover(hole) } else { @main.uncover(hole) }
 }
 
