@@ -16,10 +16,22 @@ const dripping_speed: F32 = 1.0
 
 spec fn touches(drop: Drop, body: Body) -> Bool { body.gap_to(drop.at).distance < 0.2 }
 
+// The toy gets just the momentum that the drop lost, less any that it regained. A drop's mass is 1.
+spec fn keeps_momentum(body: Body, drop: Drop, body_after: Body, drop_after: Drop) -> Bool {
+  (mass, after) = (body.kind.mass, (body_after.velocity, drop_after.velocity))
+  any lost: Vec2 {
+    (shoved, slowed) = (body.velocity + lost / mass, drop.velocity - lost)
+    identical(after, (shoved, slowed)) or any regained: Vec2 {
+      identical(after, (shoved - regained / mass, slowed + regained))
+    }
+  }
+}
+
 // Lets each drop that touches the body shove it, and returns how many did.
 pub fn wash(edit body: Body, edit drops: [Drop]) -> Size {
   claim if every drop in old drops { not touches(drop, old body) } { result == 0 }
   claim if result == 0 { identical(body, old body) }
+  claim identical(body, Body { ..old body, velocity: body.velocity, spin: body.spin })
 
   var touching = 0
   for k in 0..drops.size {
@@ -31,7 +43,7 @@ pub fn wash(edit body: Body, edit drops: [Drop]) -> Size {
 
 fn meet(edit body: Body, edit drop: Drop) -> Bool {
   claim if result {
-    touches(old drop, old body)
+    touches(old drop, old body) and keeps_momentum(old body, old drop, body, drop)
   } else {
     identical(body, old body) and identical(drop, old drop)
   }

@@ -1,6 +1,6 @@
-import shading { abs, vec2 }
+import shading { abs, direction, vec2 }
 import ./block { Block }
-import ./drop { fly }
+import ./drop { Phase, fly }
 import ./fountains { Fountains }
 import ./kinds { Kind }
 import ./solids
@@ -77,4 +77,34 @@ test "a toy gains the momentum that a drop loses" (x: i8, across: i8, up: u8) {
   // Past the flat of the underside, a drop may curl up around the corner and pull the toy down.
   expect if abs(F32(x) / 128) <= 0.85 { body.velocity.y > 0 } else { body.velocity.length() > 0 }
   expect (body.velocity * body.kind.mass + drops[0].velocity - thrown).length() < 0.001
+}
+
+// A drop every 11 centimeters, all over a toy whose middle is at (0, 5) and well past its edges.
+fn downpour() -> List<Drop> {
+  List.filled_by(55 * 55, k => Drop {
+    at: vec2(F32(k % 55 - 27), F32(k / 55 - 27)) * 0.11 + vec2(0, 5),
+    velocity: direction(F32(k)) * F32(k % 17),
+    luck: F32(k % 10) / 10,
+    phase: Phase.all[k % 4],
+    stream: vec2(0, 1),
+  })
+}
+
+test "every kind of toy gains what any drop loses, however it's turned or moving" {
+  start = Body {
+    ..Body(each(Kind.all), vec2(0, 5)),
+    facing: direction(each(0, 2.5)),
+    velocity: each(vec2(0, 0), vec2(1, -3)),
+    spin: each(0, 2),
+  }
+
+  var touching = 0
+  for thrown in downpour() {
+    var body = copy start, drops = [thrown]
+    touching += wash(edit body, edit drops)
+    gained = (body.velocity - start.velocity) * body.kind.mass
+    expect (gained + drops[0].velocity - thrown.velocity).length() < 0.001
+  }
+
+  expect touching > 150
 }
