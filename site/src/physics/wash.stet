@@ -16,6 +16,11 @@ const dripping_speed: F32 = 1.0
 
 spec fn touches(drop: Drop, body: Body) -> Bool { body.gap_to(drop.at).distance < 0.2 }
 
+// To save time, a drop that isn't this near is never measured.
+spec fn is_near(drop: Drop, body: Body) -> Bool {
+  (drop.at - body.at).length_squared() <= (body.reach + 0.2).powi(2)
+}
+
 // The toy gets just the momentum that the drop lost, less any that it regained. A drop's mass is 1.
 spec fn keeps_momentum(body: Body, drop: Drop, body_after: Body, drop_after: Drop) -> Bool {
   (mass, after) = (body.kind.mass, (body_after.velocity, drop_after.velocity))
@@ -30,6 +35,10 @@ spec fn keeps_momentum(body: Body, drop: Drop, body_after: Body, drop_after: Dro
 // Lets each drop that touches the body shove it, and returns how many did.
 pub fn wash(edit body: Body, edit drops: [Drop]) -> Size {
   claim if every drop in old drops { not touches(drop, old body) } { result == 0 }
+  claim if any drop in old drops { is_near(drop, old body) and touches(drop, old body) } {
+    result > 0
+  }
+
   claim if result == 0 { identical(body, old body) }
   claim identical(body, Body { ..old body, velocity: body.velocity, spin: body.spin })
 

@@ -108,3 +108,29 @@ test "every kind of toy gains what any drop loses, however it's turned or moving
 
   expect touching > 150
 }
+
+// How far a point is from a toy that's at (0, 5), worked out without the game's own geometry.
+fn plain_distance(kind: Kind, angle: F32, point: Vec2) -> F32 {
+  x = point.x * angle.cos() + (point.y - 5) * angle.sin()
+  y = (point.y - 5) * angle.cos() - point.x * angle.sin()
+  var nearest: F32 = 100
+  for part in kind.blocks() {
+    across = max(abs(x - part.center.x) - part.core.x, 0)
+    up = max(abs(y - part.center.y) - part.core.y, 0)
+    nearest = min(nearest, (across * across + up * up).sqrt() - part.radius)
+  }
+
+  nearest
+}
+
+test "a drop touches a toy just when it's within 0.2 m of any part of it" {
+  kind = each(Kind.all)
+  angle: F32 = each(0, 0.8, 2.5, 4.4)
+  start = Body { ..Body(kind, vec2(0, 5)), facing: direction(angle) }
+  for thrown in downpour() {
+    distance = plain_distance(kind, angle, thrown.at)
+    if abs(distance - 0.2) < 0.0001 { continue }
+    var body = copy start, drops = [thrown]
+    expect wash(edit body, edit drops) == if distance < 0.2 { 1 } else { 0 }
+  }
+}
