@@ -2,11 +2,11 @@
 import shading { Vec2, abs, vec2 }
 import ../physics/block { Block }
 import ../physics/body { Body }
-import ../physics/contacts { Contact }
+import ../physics/contacts { Contact, is_clear }
 import ../physics/drop { Drop, fly }
 import ../physics/fountains { Fountains }
-import ../physics/solids
-import ../physics/wash { wash }
+import ../physics/solids { free_fall, height_and_climb }
+import ../physics/wash { wash_all }
 import ../rules/delivery { Delivery, Sighting }
 import ../rules/water_main
 import ./gutter
@@ -43,6 +43,7 @@ pub type World {
   scenery: List<Block>,
   surfaces: List<Surface>,
 }
+  claim @bodies.size == @toys.size
 
 pub fn World.new(street: Street) -> World {
   var scenery: List<Block> = [Block.box(0, -5, half_length * 4, 10, 0), end_wall(-1), end_wall(1)]
@@ -94,15 +95,61 @@ pub fn World.step(edit self) {
 
   claim every fly(water, _) returned _ { @drops.size == water.size }
 
+  // Lift: the toys go once through the water, and then once through gravity and their contacts.
+  // Nothing before, between or after those changes how high they are or how fast they rise.
+  claim wash_all.calls.size == 1 and solids.step.calls.size == 1
+  claim before wash_all(bodies, water) {
+    identical(bodies, old @bodies) and any fly(flown, _) returned _ { identical(water, flown) }
+  }
+
+  claim before solids.step(bodies, scenery) {
+    identical(scenery, old @scenery)
+      and any wash_all(washed, _) returned _ { identical(bodies, washed) }
+  }
+
+  claim every wash_all(_, water) returned touching {
+    identical(@drops, water) and every k, toy in @toys { touching.get(k) == toy.drops_touching }
+  }
+
+  claim every solids.step(moved, _) returned _ {
+    moved.size == @bodies.size and every k, body in @bodies {
+      identical(height_and_climb(body), height_and_climb(moved[k])) or is_put_back(@toys[k], body)
+    }
+  }
+
+  // So a dry toy in the air falls freely.
+  claim every solids.step returned met {
+    every k, body in old @bodies {
+      if @toys[k].drops_touching == 0 and is_clear(k, met) {
+        identical(height_and_climb(@bodies[k]), free_fall(body, 3))
+      }
+    }
+  }
+
   @tick += 1
   @swing_jets()
   @pour()
 
   // The road is left out, since drops start below it.
   fly(edit @drops, @scenery[1..])
-  for k in 0..@bodies.size { @toys[k].drops_touching = wash(edit @bodies[k], edit @drops) }
+  touching = wash_all(edit @bodies, edit @drops)
   met = solids.step(edit @bodies, @scenery)
-  for k in 0..@bodies.size { @look_after(k, met) }
+  spec moved = @bodies
+  for next in 0..@bodies.size {
+    invariant @bodies.size == moved.size
+    invariant every k in next..moved.size { identical(@bodies[k], moved[k]) }
+    invariant every k in 0..next { @toys[k].drops_touching == touching[k] }
+    invariant every k in 0..next {
+      identical(height_and_climb(@bodies[k]), height_and_climb(moved[k]))
+        or (is_put_back(@toys[k], @bodies[k]) and not is_clear(k, met))
+    }
+
+    @look_after(next, touching[next], met)
+  }
+}
+
+spec fn is_put_back(toy: Toy, body: Body) -> Bool {
+  toy.stranded_ticks >= 240 and identical(body, Body.on_road(toy.errand.kind, body.at.x))
 }
 
 fn World.swing_jets(edit self) {
@@ -120,7 +167,19 @@ fn World.pour(edit self) {
   @drops.append(@fountains.spout(@tick))
 }
 
-fn World.look_after(edit self, k: Size, met: [Contact]) {
+fn World.look_after(edit self, k: Size, drops_touching: Size, met: [Contact]) {
+  require k < @toys.size
+  claim identical(self, World { ..old self, toys: @toys, bodies: @bodies })
+    and @toys.size == old @toys.size
+  claim every j in 0..@toys.size {
+    j == k or identical((@toys[j], @bodies[j]), old (@toys[j], @bodies[j]))
+  }
+
+  claim @toys[k].drops_touching == drops_touching
+  claim identical(height_and_climb(@bodies[k]), height_and_climb(old @bodies[k]))
+    or (is_put_back(@toys[k], @bodies[k]) and not is_clear(k, met))
+
+  @toys[k].drops_touching = drops_touching
   seen = @sighting(k, met)
   @toys[k].note(seen)
 

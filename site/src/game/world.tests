@@ -213,3 +213,32 @@ test "each lid that goes on throws the water from an open hole higher" {
     world.fountains.toggle(lid)
   }
 }
+
+test "a toy in the air gains the upward momentum that the street's water loses, and no more" {
+  kind = each(Kind.all)
+  errand = Errand { kind, x: 2.2, roof: none }
+  var world = World(Street { ..streets.all[7], errands: [errand], covered: [0, 1, 2, 4, 5] })
+  var wet_ticks = 0, dry_ticks = 0
+  for tick in 0..450 {
+    if tick == 240 {
+      for hole in [0, 3] { world.fountains.toggle(hole) }
+    }
+
+    climb = world.bodies[0].velocity.y
+    var untouched = copy world.drops
+    world.step()
+    if world.bodies[0].at.y < 3 { continue }
+
+    // This is the water as it would be with no toy in it.
+    untouched.append(world.fountains.spout(world.tick))
+    fly(edit untouched, world.scenery[1..])
+    var lost: F32 = 0
+    for k, it in world.drops { lost += untouched[k].velocity.y - it.velocity.y }
+
+    expect abs(world.bodies[0].velocity.y - (climb - 0.15 + lost / kind.mass)) < 0.0001
+    expect (world.toys[0].drops_touching == 0) == (untouched == world.drops)
+    if lost == 0 { dry_ticks += 1 } else { wet_ticks += 1 }
+  }
+
+  expect wet_ticks > 100 and dry_ticks > 0
+}

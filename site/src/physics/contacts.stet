@@ -12,6 +12,11 @@ pub type Partner = scenery(Size) | body(Size)
 // `normal` points from the partner into the body, and `depth` is how far they overlap.
 pub data Contact { body: Size, partner: Partner, at: Vec2, normal: Vec2, depth: F32 }
 
+// Whether a body has no part in any of these contacts.
+pub spec fn is_clear(body: Size, met: [Contact]) -> Bool {
+  every contact in met { contact.body != body and contact.partner != :body(body) }
+}
+
 pub fn find(bodies: [Body], scenery: [Block]) -> List<Contact> {
   placed = bodies.map(body => body.placed_blocks())
   var found = List<Contact>()

@@ -2,8 +2,8 @@
 import shading { Vec2, clamp }
 import ./block { Block }
 import ./body { Body }
-import ./contacts { Contact }
-import ./units { tick_seconds }
+import ./contacts { Contact, is_clear }
+import ./units { gravity, tick_seconds }
 
 const substeps = 3
 const passes = 6
@@ -16,11 +16,31 @@ const rolling_width: F32 = 0.06
 // are the impulses that have been given so far, across the surface and along it.
 data Press { contact: Contact, parting_speed: F32, push: F32 = 0, rub: F32 = 0 }
 
+pub spec fn height_and_climb(body: Body) -> (F32, F32) { (body.at.y, body.velocity.y) }
+
+// A body's height and upward speed after some thirds of a tick, if only gravity acts on it.
+pub spec fn free_fall(body: Body, thirds: Size) -> (F32, F32) {
+  if thirds == 0 { return height_and_climb(body) }
+  (height, climb) = free_fall(body, thirds - 1)
+  slower = climb - gravity * (tick_seconds / 3)
+  (height + slower * (tick_seconds / 3), slower)
+}
+
 // Moves the bodies on by one tick, and returns the contacts that they met on the way.
 pub fn step(edit bodies: [Body], scenery: [Block]) -> List<Contact> {
+  claim every k, body in old bodies {
+    if is_clear(k, result) { identical(height_and_climb(bodies[k]), free_fall(body, 3)) }
+  }
+
   seconds = tick_seconds / F32(substeps)
   var met = List<Contact>()
-  for _ in 0..substeps {
+  for done in 0..substeps {
+    invariant every k, body in old bodies {
+      if is_clear(k, met) {
+        identical(height_and_climb(bodies[k]), free_fall(body, done))
+      }
+    }
+
     for edit body in bodies { body.fall(seconds) }
     found = contacts.find(bodies, scenery)
     resolve(edit bodies, found, seconds)
@@ -32,6 +52,10 @@ pub fn step(edit bodies: [Body], scenery: [Block]) -> List<Contact> {
 }
 
 fn resolve(edit bodies: [Body], found: [Contact], seconds: F32) {
+  claim every k, body in old bodies {
+    if is_clear(k, found) { identical(bodies[k], body) }
+  }
+
   var presses =
     found.map(contact => Press { contact, parting_speed: parting_speed(bodies, contact, seconds) })
   for _ in 0..passes {

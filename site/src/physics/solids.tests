@@ -33,3 +33,35 @@ test "a shove off the center twists a toy as well as moving it" {
   bin.shove(vec2(0.5, 4), vec2(0, bin.kind.mass))
   expect bin.velocity == vec2(0, 1) and bin.spin > 0
 }
+
+// The energy of the toys' heights, speeds and spins.
+fn energy(bodies: [Body]) -> F32 {
+  var total: F32 = 0
+  for body in bodies {
+    total += body.kind.mass * (9 * body.at.y + body.velocity.length_squared() / 2)
+    total += body.inertia() * body.spin * body.spin / 2
+  }
+
+  total
+}
+
+test "knocks are no source of lift, so two toys that tumble never regain the energy they lose" {
+  lower = Body { ..Body(each(Kind.all), vec2(0, 3)), facing: direction(1) }
+  var bodies = [lower, Body(each(Kind.all), vec2(0.4, 8))]
+  start = energy(bodies)
+  var least = start
+  for _ in 0..300 {
+    _ = step(edit bodies, [floor])
+
+    // Easing an overlap apart gives a little back.
+    expect energy(bodies) < least + start * 0.05
+    least = min(least, energy(bodies))
+  }
+}
+
+test "a toy meets the floor only within 3 centimeters of it" {
+  resting = Body.on_road(each(Kind.all), 0)
+  expect not contacts.find([Body { ..resting, at: resting.at + vec2(0, 0.029) }], [floor])
+    .is_empty()
+  expect contacts.find([Body { ..resting, at: resting.at + vec2(0, 0.031) }], [floor]).is_empty()
+}

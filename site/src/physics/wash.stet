@@ -32,6 +32,51 @@ spec fn keeps_momentum(body: Body, drop: Drop, body_after: Body, drop_after: Dro
   }
 }
 
+// What `wash` leaves and returns.
+spec data Washed { body: Body, drops: [Drop], touching: Int }
+
+spec fn washed(body: Body, drops: [Drop]) -> Washed {
+  var shoved = body, left = drops
+  touching = wash(edit shoved, edit left)
+  Washed { body: shoved, drops: left, touching }
+}
+
+// The drops as they are once the first `count` bodies have had their turns.
+spec fn water_after(count: Size, bodies: [Body], drops: [Drop]) -> [Drop] {
+  require count <= bodies.size and drops.size <= Size.max_items()
+  claim result.size == drops.size
+
+  if count == 0 { return drops }
+  washed(bodies[count - 1], water_after(count - 1, bodies, drops)).drops
+}
+
+// Washes each body once, in turn, and returns how many drops touched each.
+pub fn wash_all(edit bodies: [Body], edit drops: [Drop]) -> List<Size> {
+  claim result.size == bodies.size
+  claim every k, body in old bodies {
+    turn = washed(body, water_after(k, old bodies, old drops))
+    identical(bodies[k], turn.body) and result[k] == turn.touching
+  }
+
+  claim every k, body in old bodies { result[k] > 0 or identical(bodies[k], body) }
+
+  var touching = List<Size>()
+  for next in 0..bodies.size {
+    invariant touching.size == next
+    invariant identical(drops, water_after(next, old bodies, old drops))
+    invariant every k in next..bodies.size { identical(bodies[k], (old bodies)[k]) }
+    invariant every k in 0..next { touching[k] > 0 or identical(bodies[k], (old bodies)[k]) }
+    invariant every k in 0..next {
+      turn = washed((old bodies)[k], water_after(k, old bodies, old drops))
+      identical(bodies[k], turn.body) and touching[k] == turn.touching
+    }
+
+    touching.push(wash(edit bodies[next], edit drops))
+  }
+
+  touching
+}
+
 // Lets each drop that touches the body shove it, and returns how many did.
 pub fn wash(edit body: Body, edit drops: [Drop]) -> Size {
   claim if every drop in old drops { not touches(drop, old body) } { result == 0 }
