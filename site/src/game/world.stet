@@ -46,6 +46,9 @@ pub type World {
   claim @bodies.size == @toys.size
 
 pub fn World.new(street: Street) -> World {
+  claim every toy in result.toys { toy.delivery.rested_ticks == 0 and not toy.delivery.is_done }
+  claim identical(result.toys.map(toy => toy.errand), street.errands)
+
   var scenery: List<Block> = [Block.box(0, -5, half_length * 4, 10, 0), end_wall(-1), end_wall(1)]
   var surfaces: List<Surface> = [:road, :end_wall, :end_wall]
   for k, house in street.houses {
@@ -126,6 +129,12 @@ pub fn World.step(edit self) {
     }
   }
 
+  // Delivery: each toy is judged once, as the water and its contacts have left it.
+  claim every solids.step(moved, _) returned met {
+    moved.size == @toys.size
+      and every k, toy in @toys { (old self).is_judged(k, moved[k], met, toy) }
+  }
+
   @tick += 1
   @swing_jets()
   @pour()
@@ -138,6 +147,8 @@ pub fn World.step(edit self) {
   for next in 0..@bodies.size {
     invariant @bodies.size == moved.size
     invariant every k in next..moved.size { identical(@bodies[k], moved[k]) }
+    invariant every k in next..moved.size { identical(@toys[k], (old @toys)[k]) }
+    invariant every k in 0..next { (old self).is_judged(k, moved[k], met, @toys[k]) }
     invariant every k in 0..next { @toys[k].drops_touching == touching[k] }
     invariant every k in 0..next {
       identical(height_and_climb(@bodies[k]), height_and_climb(moved[k]))
@@ -150,6 +161,50 @@ pub fn World.step(edit self) {
 
 spec fn is_put_back(toy: Toy, body: Body) -> Bool {
   toy.stranded_ticks >= 240 and identical(body, Body.on_road(toy.errand.kind, body.at.x))
+}
+
+// Whether `after` is what toy k should become in a tick that leaves it with this body and these
+// contacts. This is written apart from `sighting` and its helpers, so that it can check them.
+spec fn World.is_judged(self, k: Size, body: Body, met: [Contact], after: Toy) -> Bool {
+  before = @toys.get(k) else return false
+  is_in_place = before.errand.roof is some(own) and @is_over_roof(body, own)
+  rests_unaided = is_in_place
+    and (before.errand.roof is some(roof) and @is_borne_by(k, roof, met))
+    and body.velocity.length() + body.spin.abs() * body.reach < 0.1
+    and after.drops_touching == 0
+    and leans_on_no_toy(k, met)
+  rested = if rests_unaided { min(before.delivery.rested_ticks + 1, 90) } else { 0 }
+  may_be_stuck = not rests_unaided and not after.delivery.is_done
+
+  identical(after.errand, before.errand)
+    and after.delivery.rested_ticks == rested
+    and after.delivery.is_done == (rested == 90 or (before.delivery.is_done and is_in_place))
+    and (after.stranded_ticks == 0
+      or (may_be_stuck and after.stranded_ticks == before.stranded_ticks + 1))
+}
+
+spec fn World.is_over_roof(self, body: Body, roof: Size) -> Bool {
+  house = @street.houses.get(roof) else return false
+  abs(body.at.x - house.x) < house.width / 2 and 0 < body.at.y - house.height < body.reach + 1
+}
+
+spec fn World.is_borne_by(self, k: Size, house: Size, met: [Contact]) -> Bool {
+  any contact in met {
+    contact.body == k
+      and contact.normal.y > 0.5
+      and contact.partner is :scenery(part)
+      and @surfaces.get(part) == some(:house(house))
+  }
+}
+
+// Any other toy that touches toy k presses down on it.
+spec fn leans_on_no_toy(k: Size, met: [Contact]) -> Bool {
+  every contact in met {
+    if contact.partner is :body(other) {
+      not (contact.body == k and contact.normal.y > -0.7)
+        and not (other == k and contact.normal.y < 0.7)
+    }
+  }
 }
 
 fn World.swing_jets(edit self) {
@@ -176,6 +231,7 @@ fn World.look_after(edit self, k: Size, drops_touching: Size, met: [Contact]) {
   }
 
   claim @toys[k].drops_touching == drops_touching
+  claim (old self).is_judged(k, old @bodies[k], met, @toys[k])
   claim identical(height_and_climb(@bodies[k]), height_and_climb(old @bodies[k]))
     or (is_put_back(@toys[k], @bodies[k]) and not is_clear(k, met))
 
@@ -237,5 +293,9 @@ fn World.has_room_for(self, body: Body) -> Bool {
 }
 
 pub fn World.is_finished(self) -> Bool {
+  spec has_errands = any errand in @street.errands { errand.roof is not none }
+  spec is_one_left = any toy in @toys { toy.errand.roof is not none and not toy.delivery.is_done }
+  claim result == (has_errands and not is_one_left)
+
   not @street.is_playground() and @toys.all(toy => toy.errand.roof is none or toy.delivery.is_done)
 }

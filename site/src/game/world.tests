@@ -154,11 +154,10 @@ fn tipped(kind: Kind, side: F32, angle: F32) -> Body {
 // No Parking, with just these toys in it and the water far from the roof, which is meant for one of
 // them.
 fn on_the_wide_roof(bodies: [Body], wanted: Size) -> World {
-  var world = World(Street { ..streets.all[5], errands: [], covered: [1, 2] })
-  for k, body in bodies {
-    world.add(Errand { kind: body.kind, x: 0, roof: if k == wanted { 1 } else { none } }, body)
-  }
-
+  var errands = bodies.map(body => Errand { kind: body.kind, x: 0, roof: none })
+  errands[wanted].roof = 1
+  var world = World(Street { ..streets.all[5], errands, covered: [1, 2] })
+  for k, body in bodies { world.bodies[k] = body }
   world
 }
 
@@ -241,4 +240,80 @@ test "a toy in the air gains the upward momentum that the street's water loses, 
   }
 
   expect wet_ticks > 100 and dry_ticks > 0
+}
+
+fn standing_at(kind: Kind, x: F32, height: F32) -> Body {
+  body = Body.on_road(kind, x)
+  Body { ..body, at: body.at + vec2(0, height) }
+}
+
+test "every kind of toy counts on its 90th tick of rest, and not before" {
+  var world = on_the_wide_roof([standing_at(each(Kind.all), 8.3, 2.8)], 0)
+  for tick in 1..=90 {
+    expect not world.is_finished()
+    world.step()
+    expect world.toys[0].delivery.rested_ticks == tick
+  }
+
+  expect world.is_finished()
+}
+
+// Lays some drops on the first toy, too gently to stir it.
+fn dampen(edit world: World, drops: Int) {
+  body = world.bodies[0]
+  above = body.at + vec2(0, 3)
+  gap = body.gap_to(above)
+  at = above - gap.normal * (gap.distance - 0.15)
+  for _ in 0..drops {
+    world.drops.push(Drop { at, velocity: vec2(0, 0), luck: 0, phase: :spray, ticks_left: 2 })
+  }
+}
+
+test "even one drop starts any toy's wait again, but doesn't undo its delivery" {
+  var world = on_the_wide_roof([standing_at(each(Kind.all), 8.3, 2.8)], 0)
+  drops = each(1..=4)
+  for _ in 0..89 { world.step() }
+  dampen(edit world, drops)
+  world.step()
+  expect world.toys[0].drops_touching == drops and world.bodies[0].is_still()
+  expect world.toys[0].delivery.rested_ticks == 0 and not world.is_finished()
+
+  for _ in 0..90 { world.step() }
+  dampen(edit world, drops)
+  world.step()
+  expect world.toys[0].drops_touching == drops and world.is_finished()
+}
+
+test "a toy that's still, just over its roof, doesn't count if something else is bearing it" {
+  var world = on_the_wide_roof([standing_at(each(Kind.all), 8.3, 3)], 0)
+  world.scenery.push(Block.box(8.3, 2, 6, 2, 0))
+  world.surfaces.push(each(Surface.end_wall, Surface.house(2)))
+  run_for(edit world, 2)
+  expect world.toys[0].is_in_place and world.bodies[0].is_still()
+  expect world.toys[0].delivery.rested_ticks == 0
+}
+
+test "in every street, a toy counts on its own roof and on no other" {
+  street = streets.all[each(0..streets.all.size)]
+  k = each(0..street.errands.size)
+  for number, house in street.houses {
+    var world = World(street)
+    top = if house.roof == :flat { house.height } else { house.height + house.width / 2 }
+    world.bodies[k] = standing_at(street.errands[k].kind, house.x, top)
+    for _ in 0..100 {
+      world.drops.clear()
+      world.step()
+    }
+
+    expect world.toys[k].delivery.is_done == (street.errands[k].roof == number)
+  }
+}
+
+test "a delivered toy stops counting once it's knocked off its roof" {
+  var world = on_the_wide_roof([standing_at(each(Kind.all), 6.5, 2.8)], 0)
+  run_for(edit world, 2)
+  expect world.is_finished()
+  world.bodies[0].velocity = vec2(-12, 6)
+  run_for(edit world, 1)
+  expect not world.is_finished()
 }
