@@ -48,10 +48,26 @@ pub table Stage | label: Str {
 }
 
 pub fn Session.new(street: Size) -> Session {
+  claim result.is_fresh()
+
   Session { street, world: World(streets.all[street]) }
 }
 
+spec fn Session.is_fresh(self) -> Bool {
+  street = streets.all.get(@street) else return false
+  identical(@world, World(street)) and @ticks_since_finish is none
+}
+
 pub fn Session.obey(edit self, order: Order) {
+  // The player works the holes, and can't reach a street's toys, drops or deliveries.
+  claim match order {
+    :move(_) => @world.differs_only_at_the_holes(old @world)
+    :open(_) | :restart => @is_fresh()
+    else => identical(@world, old @world) or old @world.street.is_playground()
+  }
+
+  claim @is_fresh() or @ticks_since_finish == old @ticks_since_finish
+
   match order {
     :move(move) => {
       if move is not :point(_, _) { (@plumber, @has_started) = (none, true) }
@@ -72,6 +88,16 @@ fn Session.call_plumber(edit self) {
 }
 
 pub fn Session.step(edit self) {
+  // The world takes one step, and the plumber too can only work the holes, or start a street
+  // afresh.
+  claim World.step.calls.size == 1
+  claim before World.step(worked) { worked.differs_only_at_the_holes(old @world) }
+  claim every World.step(stepped) returned _ {
+    is_finished = old @ticks_since_finish is not none or stepped.is_finished()
+    (identical(@world, stepped) and (@ticks_since_finish is not none) == is_finished)
+      or (old @plumber is not none and @is_fresh())
+  }
+
   if edit @plumber is some(plumber) { plumber.work(edit @world) }
   @world.step()
   crowd.step(edit @people, @world)
@@ -96,6 +122,13 @@ fn Session.send_plumber_to(edit self, street: Size) {
 }
 
 pub fn Session.status(self) -> Status {
+  spec to_deliver = @world.toys.filter(toy => toy.errand.roof is not none)
+  claim result.is_finished == (@ticks_since_finish is not none)
+  claim result.parcels.size == to_deliver.size and every k, parcel in result.parcels {
+    parcel.kind == to_deliver[k].errand.kind
+      and (parcel.stage == :delivered) == to_deliver[k].delivery.is_done
+  }
+
   fountains = @world.fountains
   Status {
     street: @street,

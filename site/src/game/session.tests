@@ -68,3 +68,20 @@ test "a plumber who gets nowhere starts the street again" {
 
   expect session.status().seconds == 1 and session.status().is_watching
 }
+
+test "a street stays finished, with its clock stopped, even once a toy no longer counts" {
+  var session = Session(0)
+  session.obey(:toggle_plumber)
+  while not session.status().is_finished {
+    expect not session.world.is_finished()
+    session.step()
+  }
+
+  finished = session.status()
+  expect finished.parcels.all(parcel => parcel.stage == :delivered)
+  session.obey(:toggle_plumber)
+  session.world = World(streets.all[0])
+  run_for(edit session, 6)
+  expect session.status().parcels.all(parcel => parcel.stage == :waiting)
+  expect session.status().is_finished and session.status().seconds == finished.seconds
+}

@@ -299,3 +299,7 @@ pub fn World.is_finished(self) -> Bool {
 
   not @street.is_playground() and @toys.all(toy => toy.errand.roof is none or toy.delivery.is_done)
 }
+
+pub spec fn World.differs_only_at_the_holes(self, other: World) -> Bool {
+  identical(self, World { ..other, fountains: @fountains })
+}
