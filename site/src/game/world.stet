@@ -114,10 +114,8 @@ pub fn World.step(edit self) {
     identical(@drops, water) and every k, toy in @toys { touching.get(k) == toy.drops_touching }
   }
 
-  claim every solids.step(moved, _) returned _ {
-    moved.size == @bodies.size and every k, body in @bodies {
-      identical(height_and_climb(body), height_and_climb(moved[k])) or is_put_back(@toys[k], body)
-    }
+  claim every solids.step(moved, _) returned met {
+    moved.size == @bodies.size and every k in 0..moved.size { @gives_no_help(k, moved[k], met) }
   }
 
   // So a dry toy in the air falls freely.
@@ -150,17 +148,21 @@ pub fn World.step(edit self) {
     invariant every k in next..moved.size { identical(@toys[k], (old @toys)[k]) }
     invariant every k in 0..next { (old self).is_judged(k, moved[k], met, @toys[k]) }
     invariant every k in 0..next { @toys[k].drops_touching == touching[k] }
-    invariant every k in 0..next {
-      identical(height_and_climb(@bodies[k]), height_and_climb(moved[k]))
-        or (is_put_back(@toys[k], @bodies[k]) and not is_clear(k, met))
-    }
+    invariant every k in 0..next { @gives_no_help(k, moved[k], met) }
 
     @look_after(next, touching[next], met)
   }
 }
 
-spec fn is_put_back(toy: Toy, body: Body) -> Bool {
-  toy.stranded_ticks >= 240 and identical(body, Body.on_road(toy.errand.kind, body.at.x))
+// A toy in the air is left just as it has moved. Any other keeps its height and its upward speed,
+// unless it's been stuck for four seconds and is put back on the road.
+spec fn World.gives_no_help(self, k: Size, moved: Body, met: [Contact]) -> Bool {
+  require k < @toys.size
+
+  (toy, body) = (@toys[k], @bodies[k])
+  if is_clear(k, met) { return identical(body, moved) }
+  identical(height_and_climb(body), height_and_climb(moved))
+    or (toy.stranded_ticks >= 240 and identical(body, Body.on_road(toy.errand.kind, body.at.x)))
 }
 
 // Whether `after` is what toy k should become in a tick that leaves it with this body and these
@@ -232,8 +234,7 @@ fn World.look_after(edit self, k: Size, drops_touching: Size, met: [Contact]) {
 
   claim @toys[k].drops_touching == drops_touching
   claim (old self).is_judged(k, old @bodies[k], met, @toys[k])
-  claim identical(height_and_climb(@bodies[k]), height_and_climb(old @bodies[k]))
-    or (is_put_back(@toys[k], @bodies[k]) and not is_clear(k, met))
+  claim @gives_no_help(k, old @bodies[k], met)
 
   @toys[k].drops_touching = drops_touching
   seen = @sighting(k, met)

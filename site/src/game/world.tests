@@ -213,7 +213,7 @@ test "each lid that goes on throws the water from an open hole higher" {
   }
 }
 
-test "a toy in the air gains the upward momentum that the street's water loses, and no more" {
+test "a toy in the air gains the momentum that the street's water loses, and no more" {
   kind = each(Kind.all)
   errand = Errand { kind, x: 2.2, roof: none }
   var world = World(Street { ..streets.all[7], errands: [errand], covered: [0, 1, 2, 4, 5] })
@@ -223,7 +223,7 @@ test "a toy in the air gains the upward momentum that the street's water loses, 
       for hole in [0, 3] { world.fountains.toggle(hole) }
     }
 
-    climb = world.bodies[0].velocity.y
+    before = world.bodies[0].velocity
     var untouched = copy world.drops
     world.step()
     if world.bodies[0].at.y < 3 { continue }
@@ -231,12 +231,14 @@ test "a toy in the air gains the upward momentum that the street's water loses, 
     // This is the water as it would be with no toy in it.
     untouched.append(world.fountains.spout(world.tick))
     fly(edit untouched, world.scenery[1..])
-    var lost: F32 = 0
-    for k, it in world.drops { lost += untouched[k].velocity.y - it.velocity.y }
+    var lost = vec2(0, 0)
+    for k, it in world.drops { lost += untouched[k].velocity - it.velocity }
 
-    expect abs(world.bodies[0].velocity.y - (climb - 0.15 + lost / kind.mass)) < 0.0001
+    // Then the air drags on it sideways, and gravity pulls it down.
+    expected = (before + lost / kind.mass) * vec2(0.96378, 1) - vec2(0, 0.15)
+    expect (world.bodies[0].velocity - expected).length() < 0.0001
     expect (world.toys[0].drops_touching == 0) == (untouched == world.drops)
-    if lost == 0 { dry_ticks += 1 } else { wet_ticks += 1 }
+    if lost == vec2(0, 0) { dry_ticks += 1 } else { wet_ticks += 1 }
   }
 
   expect wet_ticks > 100 and dry_ticks > 0
@@ -316,4 +318,15 @@ test "a delivered toy stops counting once it's knocked off its roof" {
   world.bodies[0].velocity = vec2(-12, 6)
   run_for(edit world, 1)
   expect not world.is_finished()
+}
+
+test "a toy that's stuck is put back after just four seconds, and a delivered one never is" {
+  kind = each(Kind.all)
+  var world = on_the_wide_roof([standing_at(kind, 6.2, 2.8), standing_at(kind, 10.4, 2.8)], 0)
+  for _ in 0..239 { world.step() }
+  expect world.bodies[1].at.y > 3
+  world.step()
+  expect world.bodies[1] == Body.on_road(kind, 1)
+  run_for(edit world, 5)
+  expect world.toys[0].delivery.is_done and abs(world.bodies[0].at.x - 6.2) < 0.1
 }

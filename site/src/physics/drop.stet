@@ -28,8 +28,15 @@ pub data Drop {
 
 // Moves the drops on by one tick, and removes those that have soaked away.
 pub fn fly(edit drops: List<Drop>, buildings: [Block]) {
+  claim drops.size == old drops.count(drop => drop.ticks_left > 1)
+
   for edit drop in drops { drop.fly() }
-  for building in buildings { splash_on(edit drops, building) }
+  for building in buildings {
+    invariant every k, drop in old drops { (drops[k].ticks_left > 0) == (drop.ticks_left > 1) }
+
+    splash_on(edit drops, building)
+  }
+
   drops.retain(drop => drop.ticks_left > 0)
 }
 
@@ -49,6 +56,8 @@ fn Drop.fly(edit self) {
 }
 
 fn splash_on(edit drops: [Drop], building: Block) {
+  claim every k, drop in old drops { (drops[k].ticks_left > 0) == (drop.ticks_left > 0) }
+
   extent = building.extent()
   for edit drop in drops {
     offset = (drop.at - building.center).abs()
