@@ -330,3 +330,34 @@ test "a toy that's stuck is put back after just four seconds, and a delivered on
   run_for(edit world, 5)
   expect world.toys[0].delivery.is_done and abs(world.bodies[0].at.x - 6.2) < 0.1
 }
+
+// A street with just one of its toys in it, which starts as this body.
+fn with_only(street: Street, errand: Errand, body: Body) -> World {
+  var world = World(Street { ..street, errands: [errand] })
+  world.bodies[0] = body
+  world
+}
+
+// No water gets as high as a roof.
+fn step_dry(edit world: World) {
+  world.drops.clear()
+  world.step()
+}
+
+test "a toy that's teetering on a rim isn't counted, only to fall off by itself" {
+  street = streets.all[6]
+  errand = street.errands[each(0, 2)]
+  body = if errand.kind == :duck {
+    Body { ..Body(:duck, vec2(-11.428, 5.795)), facing: direction(-1.216) }
+  } else {
+    Body(:bowling_ball, vec2(-2.249, 4.128))
+  }
+
+  var world = with_only(street, errand, body), was_counted = false
+  for _ in 0..20 * 60 {
+    step_dry(edit world)
+    if world.is_finished() { was_counted = true }
+  }
+
+  expect was_counted == (world.bodies[0].at.y > 3)
+}
