@@ -172,7 +172,8 @@ spec fn World.is_judged(self, k: Size, body: Body, met: [Contact], after: Toy) -
   is_in_place = before.errand.roof is some(own) and @is_over_roof(body, own)
   rests_unaided = is_in_place
     and (before.errand.roof is some(roof) and @is_borne_by(k, roof, met))
-    and body.velocity.length() + body.spin.abs() * body.reach < 0.1
+    and body.velocity == Vec2.zero()
+    and body.spin == 0
     and after.drops_touching == 0
     and leans_on_no_toy(k, met)
   rested = if rests_unaided { min(before.delivery.rested_ticks + 1, 90) } else { 0 }

@@ -361,3 +361,42 @@ test "a toy that's teetering on a rim isn't counted, only to fall off by itself"
 
   expect was_counted == (world.bodies[0].at.y > 3)
 }
+
+// Toys that have been thrown at an errand's roof, anywhere along it and any way up. Each has a
+// street to itself, and has either been counted or is back on the road.
+fn landings(street: Street, errand: Errand, throws: Int) -> List<World> {
+  house = street.houses[errand.roof else panic("the errand has a roof")]
+  var dice = random.new(u64(Int(errand.kind))), landed = List<World>()
+  while landed.size < throws {
+    luck = List.filled_by(5, _ => F32(dice.float()) * 2 - 1)
+    body = Body {
+      ..Body(errand.kind, vec2(house.x + luck[0] * house.width / 2, house.height + 4 + luck[1])),
+      facing: direction(luck[2] * 3.2),
+      velocity: vec2(luck[3] * 4, 0),
+      spin: luck[4] * 3,
+    }
+
+    var world = with_only(street, errand, body)
+    if not contacts.find(world.bodies, world.scenery).is_empty() { continue }
+    while not world.is_finished() and world.bodies[0].at.y > 2.5 {
+      expect world.tick < 20 * 60
+      step_dry(edit world)
+    }
+
+    landed.push(world)
+  }
+
+  landed
+}
+
+test "however a toy lands, it's not left waiting, and once it counts it stays just where it is" {
+  set_time_limit(120s)
+  street = streets.all[each(0..7)]
+  var counted = landings(street, each(street.errands), 30).filter(world => world.is_finished())
+  expect counted.size >= 20
+  for edit world in counted {
+    place = copy world.bodies[0].at
+    for _ in 0..120 { step_dry(edit world) }
+    expect world.bodies[0].at == place
+  }
+}
