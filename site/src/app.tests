@@ -172,8 +172,8 @@ test "a player delivers both balls, gets a record and goes on to the next street
   play_for(tab, 12s)
   expect tab.texts(css(".parcels li")) == ["Beach ball delivered", "Football delivered"]
   expect hue_at(tab, 10.1, 7.4) == :green and hue_at(tab, -10.5, 8.8) == :green
-  expect tab.is_visible("All delivered!") and tab.texts(css(".clock")) == ["0:13"]
-  expect tab.is_visible("That took 0:13, and your best is 0:13.")
+  expect tab.is_visible("All delivered!") and tab.texts(css(".clock")) == ["0:12"]
+  expect tab.is_visible("That took 0:12, and your best is 0:12.")
 
   tab.click("Next street")
   wait(100ms)
@@ -181,7 +181,7 @@ test "a player delivers both balls, gets a record and goes on to the next street
   expect tab.has_text(css(".hint"), "Pass the ball from jet to jet.")
   tab.reload()
   tab.click("Street")
-  expect tab.texts(css("[role=option]"))[..2] == ["1. Puddle Lane best 0:13", "2. Relay Road"]
+  expect tab.texts(css("[role=option]"))[..2] == ["1. Puddle Lane best 0:12", "2. Relay Road"]
 }
 
 test "the plumber parks the car on the roof, and that sets no record" {

@@ -260,7 +260,7 @@ fn Toy.note(edit self, seen: Sighting) {
 // Whether a toy has stopped somewhere that it can't be delivered.
 fn World.is_lodged(self, k: Size, seen: Sighting, met: [Contact]) -> Bool {
   if @toys[k].delivery.is_done or @bodies[k].velocity.length() > 0.5 { return false }
-  if met.any(contact => contact.carries(k)) { return seen.is_still }
+  if met.any(contact => contact.carries(k)) { return @bodies[k].top_speed() < 0.1 }
   is_settling = seen.is_in_place and seen.touches_roof
   not is_settling and met.any(contact => contact.body == k and contact.partner is :scenery(_))
 }

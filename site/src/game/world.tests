@@ -127,7 +127,9 @@ test "a car with one wheel on its roof and the other on a bin isn't delivered" {
   bin = Body { ..Body(:green_bin, vec2(10, 3.5)), facing: vec2(0, 1) }
   world.add(Errand { kind: :green_bin, x: 0, roof: none }, bin)
   run_for(edit world, 3)
-  expect world.bodies[0].is_still() and world.toys[0].is_in_place and world.toys[0].dry_ticks > 90
+  expect world.bodies[0].top_speed() < 0.1
+  expect world.toys[0].is_in_place and world.toys[0].dry_ticks > 90
+  expect world.sighting(0, contacts.find(world.bodies, world.scenery)).is_propped
   expect not world.toys[0].delivery.is_done
 }
 

@@ -84,4 +84,8 @@ pub fn Body.move(edit self, seconds: F32) {
   @facing = @facing.rotate(direction(@spin * seconds)).normalize_or_zero()
 }
 
-pub fn Body.is_still(self) -> Bool { @velocity.length() + @spin.abs() * @reach < 0.1 }
+// No part of the body is moving faster than this.
+pub fn Body.top_speed(self) -> F32 { @velocity.length() + @spin.abs() * @reach }
+
+// However slowly a toy moves, it may be starting to topple.
+pub fn Body.is_still(self) -> Bool { @velocity == Vec2.zero() and @spin == 0 }

@@ -64,6 +64,8 @@ fn corners_touching(part: Block, other: Block) -> List<(Vec2, Vec2, F32)> {
   })
 }
 
+pub fn Contact.involves(self, body: Size) -> Bool { @body == body or @partner == :body(body) }
+
 // Whether this is a place where another toy is underneath the given one.
 pub fn Contact.carries(self, body: Size) -> Bool {
   :body(other) = @partner else return false

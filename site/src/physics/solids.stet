@@ -12,6 +12,10 @@ const friction: F32 = 0.5
 // A contact resists rolling as if it were this many meters wide, so that a ball comes to rest.
 const rolling_width: F32 = 0.06
 
+// Solving the contacts leaves a resting toy with a little speed, so one that's this slow is
+// stopped. Much more than this would let a toy stand on its corner.
+const creeping_speed: F32 = 0.002
+
 // A contact that's being solved. The two sides should part at `parting_speed`, and `push` and `rub`
 // are the impulses that have been given so far, across the surface and along it.
 data Press { contact: Contact, parting_speed: F32, push: F32 = 0, rub: F32 = 0 }
@@ -62,10 +66,11 @@ fn resolve(edit bodies: [Body], found: [Contact], seconds: F32) {
     for edit press in presses { press.relax(edit bodies) }
   }
 
-  for press in presses {
-    edit body = bodies[press.contact.body]
-    most = press.push * rolling_width / body.inertia()
-    body.spin -= clamp(body.spin, -most, most)
+  for press in presses { press.resist_rolling(edit bodies) }
+  for k, edit body in bodies {
+    if body.top_speed() < creeping_speed and found.any(contact => contact.involves(k)) {
+      (body.velocity, body.spin) = (Vec2.zero(), 0)
+    }
   }
 }
 
@@ -89,6 +94,17 @@ fn Press.relax(edit self, edit bodies: [Body]) {
   )
   exchange(edit bodies, @contact, along * (rub - @rub))
   (@push, @rub) = (push, rub)
+}
+
+// Slows the body as it turns about the contact. Slowing only its spin would leave it sliding.
+fn Press.resist_rolling(self, edit bodies: [Body]) {
+  edit body = bodies[@contact.body]
+  arm = body.at - @contact.at
+  inertia = body.inertia() + body.kind.mass * arm.length_squared()
+  twist = clamp(-body.spin * inertia, -@push * rolling_width, @push * rolling_width)
+  body.spin += twist / body.inertia()
+  grip = arm.perpendicular() * (twist / inertia * body.kind.mass)
+  exchange(edit bodies, @contact, grip)
 }
 
 // How fast the body is moving past its partner at the contact.
