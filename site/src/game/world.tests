@@ -402,3 +402,28 @@ test "however a toy lands, it's not left waiting, and once it counts it stays ju
     expect world.bodies[0].at == place
   }
 }
+
+test "a car that's standing on its bumper against the next house isn't delivered" {
+  street = streets.all[5]
+  car = Body { ..Body(:car, vec2(11.539, 4.578)), facing: direction(1.068) }
+  var world = with_only(street, street.errands[0], car)
+  for _ in 0..3 * 60 { step_dry(edit world) }
+  expect world.bodies[0].is_still() and not world.is_finished()
+
+  // Without the next house, it falls off its roof.
+  var alone = copy world.bodies
+  for _ in 0..3 * 60 { _ = solids.step(edit alone, street.houses[1].blocks()) }
+  expect alone[0].at.y < 2.8
+
+  for _ in 0..3 * 60 { step_dry(edit world) }
+  expect world.bodies[0].at.y < 1
+}
+
+test "a car that's parked on its wheels is delivered, even with its bumper on the next house" {
+  street = streets.all[5]
+  var world = with_only(street, street.errands[0], standing_at(:car, 10.8, 2.8))
+  met = contacts.find(world.bodies, world.scenery)
+  expect met.any(it => it.partner is :scenery(part) and world.surfaces[part] == :house(2))
+  for _ in 0..2 * 60 { step_dry(edit world) }
+  expect world.is_finished()
+}
