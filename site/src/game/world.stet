@@ -171,7 +171,9 @@ spec fn World.is_judged(self, k: Size, body: Body, met: [Contact], after: Toy) -
   before = @toys.get(k) else return false
   is_in_place = before.errand.roof is some(own) and @is_over_roof(body, own)
   rests_unaided = is_in_place
-    and (before.errand.roof is some(roof) and @is_borne_by(k, roof, met))
+    and (before.errand.roof is some(roof)
+      and @is_borne_by(k, roof, met)
+      and @needs_no_wall(k, body, roof, met))
     and body.velocity == Vec2.zero()
     and body.spin == 0
     and after.drops_touching == 0
@@ -193,11 +195,30 @@ spec fn World.is_over_roof(self, body: Body, roof: Size) -> Bool {
 
 spec fn World.is_borne_by(self, k: Size, house: Size, met: [Contact]) -> Bool {
   any contact in met {
-    contact.body == k
-      and contact.normal.y > 0.5
-      and contact.partner is :scenery(part)
-      and @surfaces.get(part) == some(:house(house))
+    contact.body == k and contact.normal.y > 0.5 and @is_with(house, contact)
   }
+}
+
+// Toy k touches no scenery but this house, or else has a level footing on it to each side of its
+// middle.
+spec fn World.needs_no_wall(self, k: Size, body: Body, house: Size, met: [Contact]) -> Bool {
+  touches_no_other = every contact in met {
+    if contact.body == k and contact.partner is :scenery(_) { @is_with(house, contact) }
+  }
+
+  has_left_foot = any foot in met {
+    foot.body == k and @is_with(house, foot) and foot.normal.y > 0.9 and foot.at.x < body.at.x
+  }
+
+  has_right_foot = any foot in met {
+    foot.body == k and @is_with(house, foot) and foot.normal.y > 0.9 and foot.at.x > body.at.x
+  }
+
+  touches_no_other or (has_left_foot and has_right_foot)
+}
+
+spec fn World.is_with(self, house: Size, contact: Contact) -> Bool {
+  contact.partner is :scenery(part) and @surfaces.get(part) == some(:house(house))
 }
 
 // Any other toy that touches toy k presses down on it.

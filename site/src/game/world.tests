@@ -403,6 +403,20 @@ test "however a toy lands, it's not left waiting, and once it counts it stays ju
   }
 }
 
+test "however a toy lands, once it counts it needs nothing but its own house" {
+  set_time_limit(120s)
+  street = streets.all[each(0..7)]
+  errand = each(street.errands)
+  house = street.houses[errand.roof else panic("the errand has a roof")]
+  for world in landings(street, errand, 30).filter(world => world.is_finished()) {
+    var alone = copy world.bodies
+    for _ in 0..120 { _ = solids.step(edit alone, house.blocks()) }
+
+    // A toy may still settle across the 3 cm that count as touching.
+    expect (alone[0].at - world.bodies[0].at).length() < 0.05
+  }
+}
+
 test "a car that's standing on its bumper against the next house isn't delivered" {
   street = streets.all[5]
   car = Body { ..Body(:car, vec2(11.539, 4.578)), facing: direction(1.068) }
