@@ -282,7 +282,7 @@ fn Toy.note(edit self, seen: Sighting) {
 fn World.is_lodged(self, k: Size, seen: Sighting, met: [Contact]) -> Bool {
   if @toys[k].delivery.is_done or @bodies[k].velocity.length() > 0.5 { return false }
   if met.any(contact => contact.carries(k)) { return @bodies[k].top_speed() < 0.1 }
-  is_settling = seen.is_in_place and seen.touches_roof
+  is_settling = seen.is_in_place and seen.touches_roof and not @leans_on_wall(k, met)
   not is_settling and met.any(contact => contact.body == k and contact.partner is :scenery(_))
 }
 
@@ -292,9 +292,20 @@ fn World.sighting(self, k: Size, met: [Contact]) -> Sighting {
     is_in_place: roof is some(own) and @street.houses[own].has_on_top(@bodies[k]),
     touches_roof: roof is some(own) and met.any(contact => @stands_on(k, :house(own), contact)),
     is_still: @bodies[k].is_still(),
-    is_propped: met.any(contact => contact.props_up(k)),
+    is_propped: met.any(contact => contact.props_up(k)) or @leans_on_wall(k, met),
     drops_touching: @toys[k].drops_touching,
   }
+}
+
+// A toy that has a level footing to each side of its middle can touch a wall without needing it.
+fn World.leans_on_wall(self, k: Size, met: [Contact]) -> Bool {
+  own = Surface.house(@toys[k].errand.roof else return false)
+  middle = @bodies[k].at.x
+  touches_wall =
+    met.any(it => it.body == k and it.partner is :scenery(part) and @surfaces[part] != own)
+  is_steady = met.any(it => @stands_on(k, own, it) and it.is_level() and it.at.x < middle)
+    and met.any(it => @stands_on(k, own, it) and it.is_level() and it.at.x > middle)
+  touches_wall and not is_steady
 }
 
 fn World.stands_on(self, k: Size, surface: Surface, contact: Contact) -> Bool {

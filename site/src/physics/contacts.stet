@@ -66,6 +66,9 @@ fn corners_touching(part: Block, other: Block) -> List<(Vec2, Vec2, F32)> {
 
 pub fn Contact.involves(self, body: Size) -> Bool { @body == body or @partner == :body(body) }
 
+// Whether friction alone would keep the body from slipping off this place.
+pub fn Contact.is_level(self) -> Bool { @normal.y > 0.9 }
+
 // Whether this is a place where another toy is underneath the given one.
 pub fn Contact.carries(self, body: Size) -> Bool {
   :body(other) = @partner else return false
