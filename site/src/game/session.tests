@@ -85,3 +85,17 @@ test "a street stays finished, with its clock stopped, even once a toy no longer
   expect session.status().parcels.all(parcel => parcel.stage == :waiting)
   expect session.status().is_finished and session.status().seconds == finished.seconds
 }
+
+test "letting go of a pointer that held no jet doesn't start the clock, or stop the plumber" {
+  stray: Move = each(:release(1), :cancel(1))
+  var session = Session(0)
+  session.obey(:move(:press(1, vec2(0, 3))))
+  session.obey(:restart)
+  session.obey(:move(stray))
+  run_for(edit session, 1)
+  expect session.status().seconds == 0
+
+  session.obey(:toggle_plumber)
+  session.obey(:move(stray))
+  expect session.status().is_watching
+}
