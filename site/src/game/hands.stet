@@ -26,6 +26,14 @@ pub type Hands { pub readonly chosen: Size? = none, grips: Map<Int, Grip> = Map(
 
 pub fn Hands.new() -> Hands { Hands {} }
 
+// Whether a move comes from a pointer that has hold of no jet, and isn't taking one.
+pub spec fn Hands.is_idle(self, move: Move) -> Bool {
+  match move {
+    :point(id, _) | :release(id) | :cancel(id) => not @grips.has(id)
+    else => false
+  }
+}
+
 pub fn Hands.make(edit self, move: Move, edit fountains: Fountains) {
   match move {
     :press(id, at) => {

@@ -68,6 +68,12 @@ pub fn Session.obey(edit self, order: Order) {
 
   claim @is_fresh() or @ticks_since_finish == old @ticks_since_finish
 
+  // A pointer that holds no jet changes nothing, and a press or a key makes it the player's turn.
+  claim if order is :move(move) and (old @hands).is_idle(move) { identical(self, old self) }
+  claim if order is :move(move) and move is not (:point(_, _) | :release(_) | :cancel(_)) {
+    @has_started and @plumber is none
+  }
+
   match order {
     :move(move) => {
       if move is not :point(_, _) { (@plumber, @has_started) = (none, true) }

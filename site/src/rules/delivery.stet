@@ -4,8 +4,8 @@
 pub const ticks_to_settle = 90
 
 // What was seen of a toy in one tick. `is_in_place` says that it's just above its own roof, though
-// it may be in mid-bounce, and `is_propped` that it's leaning on a wall, or that another toy is under
-// it or against its side.
+// it may be in mid-bounce, and `is_propped` that it's leaning on a wall, or that another toy is
+// under it or against its side.
 pub data Sighting {
   is_in_place: Bool,
   touches_roof: Bool,
