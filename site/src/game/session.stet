@@ -76,7 +76,8 @@ pub fn Session.obey(edit self, order: Order) {
 
   match order {
     :move(move) => {
-      if move is not :point(_, _) { (@plumber, @has_started) = (none, true) }
+      is_follow_through = move is :point(_, _) | :release(_) | :cancel(_)
+      if not is_follow_through { (@plumber, @has_started) = (none, true) }
       @hands.make(move, edit @world.fountains)
     }
     :open(street) => self = Session(street)
