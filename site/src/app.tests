@@ -245,3 +245,23 @@ test "the valves show each hole's average, even where the supply doesn't divide 
   expect tab.attribute("Cover hole 2", "aria-pressed") == "true"
   expect tab.attribute("Cover hole 3", "aria-pressed") == "false"
 }
+
+// The keyboard repeats a key that's held down.
+fn hold(tab: BrowserTab, key: Str, repeats: Int) {
+  tab.key_down(key)
+  for _ in 0..repeats { tab.key_repeat(key) }
+  tab.key_up(key)
+  wait(200ms)
+}
+
+test "holding a hole's key leaves it covered, and holding an arrow goes on leaning a jet" {
+  set_time_limit(5m)
+  tab = open_game()
+  hold(tab, "1", 1)
+  expect tab.texts(css(".valve")) == ["0", "15", "15"]
+
+  for key in ["1", "d", "d"] { tab.press(key) }
+  hold(tab, "right", 12)
+  play_for(tab, 3s)
+  expect wetness(tab, 1.1, 1.6, 2.4) > 12 and wetness(tab, -0.3, 0.6, 1) < 5
+}
