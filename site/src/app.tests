@@ -265,3 +265,18 @@ test "holding a hole's key leaves it covered, and holding an arrow goes on leani
   play_for(tab, 3s)
   expect wetness(tab, 1.1, 1.6, 2.4) > 12 and wetness(tab, -0.3, 0.6, 1) < 5
 }
+
+test "whatever the key, holding it shows the same as pressing it once" {
+  set_time_limit(5m)
+  tab = open_game()
+  for command in keys.commands(3) {
+    var screens = List<Text>()
+    for repeats in 0..3 {
+      hold(tab, "r", 0)
+      hold(tab, command.keys, repeats)
+      screens.push(tab.screen())
+    }
+
+    expect screens[1] == screens[0] and screens[2] == screens[0]
+  }
+}
