@@ -20,10 +20,13 @@ view Page() {
   var listener = shortcuts.Listener()
   live commands = keys.commands(play.status.holes.size)
 
-  <main
-    class="light"
-    on.keydown={if @listener.press(event, @commands) is some(order) { play.give(order) }}
-  >
+  // Holding a key down goes on leaning a jet, but does anything else only once.
+  fn hear(key: KeyEvent) {
+    order = @listener.press(key, @commands) else return
+    if not key.repeat or order is :move(:lean(_)) { play.give(order) }
+  }
+
+  <main class="light" on.keydown={hear(event)}>
     <canvas
       id="street"
       tabindex="-1"

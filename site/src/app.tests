@@ -261,9 +261,12 @@ test "holding a hole's key leaves it covered, and holding an arrow goes on leani
   expect tab.texts(css(".valve")) == ["0", "15", "15"]
 
   for key in ["1", "d", "d"] { tab.press(key) }
+  hold(tab, "right", 0)
+  play_for(tab, 1s)
+  expect wetness(tab, -0.3, 0.6, 1) > 16
   hold(tab, "right", 12)
-  play_for(tab, 3s)
-  expect wetness(tab, 1.1, 1.6, 2.4) > 12 and wetness(tab, -0.3, 0.6, 1) < 5
+  play_for(tab, 2s)
+  expect wetness(tab, -0.3, 0.6, 1) < 5
 }
 
 test "whatever the key, holding it shows the same as pressing it once" {
