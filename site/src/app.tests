@@ -283,3 +283,10 @@ test "whatever the key, holding it shows the same as pressing it once" {
     expect screens[1] == screens[0] and screens[2] == screens[0]
   }
 }
+
+test "the help opens at its top, even in a window that's too short for it" {
+  set_time_limit(5m)
+  tab = open_game()
+  tab.click("How to play")
+  expect tab.bounding_box(css("dialog h2")).y > 0
+}
