@@ -11,7 +11,7 @@
 html, body { margin: 0; height: 100%; overflow: hidden; background: #2b7fd4; }
 main { color: var(--ink); user-select: none; }
 canvas { position: fixed; inset: 0; width: 100%; height: 100%; touch-action: none; cursor: grab; }
-canvas:focus { outline: none; }
+canvas:focus, h2:focus { outline: none; }
 canvas:active { cursor: grabbing; }
 
 .panel { background: var(--paper); border-radius: 16px; box-shadow: 0 3px 0 #d9c49a, 0 6px 18px #0a1a4040; }

@@ -5,7 +5,8 @@ import ../game/session { Order }
 
 pub view Help(commands: [Command<Order>], on.close) {
   <dialog.Dialog aria-label="How to play" on.close={on.close()}>
-    <h2>"How to play"</h2>
+    // The focus would otherwise go to the button at the end, and scroll the rules out of sight.
+    <h2 tabindex="-1" autofocus>"How to play"</h2>
     <p>"Carry each toy to the roof that shows its picture, on nothing but flying drops."</p>
     <ul>
       <li><b>"Drag a jet"</b>" sideways to lean it. A toy follows, if you don't lean too far."</li>
