@@ -290,3 +290,19 @@ test "the help opens at its top, even in a window that's too short for it" {
   tab.click("How to play")
   expect tab.bounding_box(css("dialog h2")).y > 0
 }
+
+test "a jet that's let go while the GPU is away doesn't go on following the mouse" {
+  set_time_limit(5m)
+  tab = open_game()
+  point_at(tab, 0, 3)
+  tab.pointer_down()
+  point_at(tab, 0, 5)
+  wait(100ms)
+  tab.lose_gpu(missing_for: 1s)
+  wait(1s)
+  tab.pointer_up()
+  wait(3s)
+  point_at(tab, 9, 3)
+  play_for(tab, 2s)
+  expect wetness(tab, -0.3, 0.6, 1) > 16
+}
