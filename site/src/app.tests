@@ -306,3 +306,22 @@ test "a jet that's let go while the GPU is away doesn't go on following the mous
   play_for(tab, 2s)
   expect wetness(tab, -0.3, 0.6, 1) > 16
 }
+
+test "whatever the key, it's obeyed even while the GPU is away" {
+  set_time_limit(5m)
+  tab = open_game()
+  tab.set_frame_rate(5)
+  for command in keys.commands(3) {
+    var shown = List<List<Text>>()
+    for is_away in [false, true] {
+      hold(tab, "r", 0)
+      if is_away { tab.lose_gpu(missing_for: 1s) }
+      wait(200ms)
+      hold(tab, command.keys, 0)
+      if is_away { wait(2s) }
+      shown.push(tab.texts(css(".hint")) + tab.texts(css("[aria-pressed=true]")))
+    }
+
+    expect shown[1] == shown[0]
+  }
+}
