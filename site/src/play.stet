@@ -29,9 +29,7 @@ live saved = storage.slot("records", Records {})
 
 pub fn best_time(street: Size) -> Int? { @saved.value.best_seconds.get(streets.all[street].name) }
 
-pub fn give(order: Order) {
-  if @has_gpu == true { @orders.push(order) }
-}
+pub fn give(order: Order) { @orders.push(order) }
 
 pub fn make(move: Move) { give(:move(move)) }
 
@@ -56,9 +54,9 @@ pub fn run(canvas: HTMLCanvasElement) {
     now = await Window.next_frame()
     ticks_due = min(ticks_due + (now - last_frame) / 1000 * ticks_per_second, most_ticks_a_frame)
     last_frame = now
+    for order in replace(edit @orders, []) { session.obey(order) }
     if @has_gpu != true { continue }
 
-    for order in replace(edit @orders, []) { session.obey(order) }
     while ticks_due >= 1 {
       session.step()
       ticks_due -= 1
