@@ -1,3 +1,4 @@
+import random
 import shading { vec2 }
 
 fn run_for(edit session: Session, seconds: Int) {
@@ -98,4 +99,38 @@ test "letting go of a pointer that held no jet doesn't start the clock, or stop 
   session.obey(:toggle_plumber)
   session.obey(:move(stray))
   expect session.status().is_watching
+}
+
+// Anything that the page can send, including a key that was meant for a street with more holes.
+fn any_order(edit dice: random.Rng) -> Order {
+  (id, way) = (dice.below(3), dice.below(2) * 2 - 1)
+  at = vec2(F32(dice.float()) * 120 - 60, F32(dice.float()) * 80 - 20)
+  match dice.below(60) {
+    0 => :open(dice.below(streets.all.size))
+    1 => :restart
+    2..=4 => :toggle_plumber
+    5..=14 => :drop_in(Kind.all[dice.below(Kind.all.size)])
+    15..=22 => :move(:press(id, at))
+    23..=30 => :move(:point(id, at))
+    31..=36 => :move(:release(id))
+    37..=38 => :move(:cancel(id))
+    39..=48 => :move(:toggle(dice.below(6)))
+    49..=52 => :move(:choose(way))
+    53..=58 => :move(:lean(way))
+    else => :move(:straighten)
+  }
+}
+
+test "whatever the page sends, the session goes on, with its toys in the street" {
+  set_time_limit(120s)
+  street = each(0..streets.all.size)
+  var session = Session(street), dice = random.new(u64(street))
+  for _ in 0..300 {
+    session.obey(any_order(edit dice))
+    for _ in 0..dice.below(12) { session.step() }
+    status = session.status()
+    expect status.holes.sum(hole => (hole.drops_a_tick * 2).to_int() else 0) == 60
+    expect session.world.bodies.all(body => body.at.x.abs() < 18 and 0 < body.at.y < 100)
+    if status.is_watching and not status.is_finished { expect status.was_helped }
+  }
 }
