@@ -154,14 +154,19 @@ pub fn World.step(edit self) {
   }
 }
 
-// A toy in the air is left just as it has moved. Any other keeps its height and its upward speed,
-// unless it's been stuck for four seconds and is put back on the road.
+// A toy is left just as it has moved, with two exceptions. One on the road may be pushed along it,
+// and one that's been stuck for four seconds is put back there.
 spec fn World.gives_no_help(self, k: Size, moved: Body, met: [Contact]) -> Bool {
   require k < @toys.size
 
   (toy, body) = (@toys[k], @bodies[k])
   if is_clear(k, met) { return identical(body, moved) }
-  identical(height_and_climb(body), height_and_climb(moved))
+  is_on_road = any contact in met {
+    contact.body == k and contact.partner is :scenery(part) and @surfaces.get(part) == some(:road)
+  }
+
+  identical(body, moved)
+    or (is_on_road and identical(height_and_climb(body), height_and_climb(moved)))
     or (toy.stranded_ticks >= 240 and identical(body, Body.on_road(toy.errand.kind, body.at.x)))
 }
 
@@ -317,6 +322,10 @@ fn World.stands_on(self, k: Size, surface: Surface, contact: Contact) -> Bool {
 
 // The toy goes to the free hole that's nearest to where it started, or waits for one.
 fn World.put_back(edit self, k: Size) {
+  require k < @toys.size
+  claim identical(@bodies[k], old @bodies[k])
+    or identical(@bodies[k], Body.on_road(@toys[k].errand.kind, @bodies[k].at.x))
+
   errand = @toys[k].errand
   places = @street.holes.map(x => Body.on_road(errand.kind, x)).filter(body => @has_room_for(body))
   @bodies[k] = places.min_by(body => abs(body.at.x - errand.x)) else return
