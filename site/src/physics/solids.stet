@@ -63,10 +63,21 @@ fn resolve(edit bodies: [Body], found: [Contact], seconds: F32) {
   var presses =
     found.map(contact => Press { contact, parting_speed: parting_speed(bodies, contact, seconds) })
   for _ in 0..passes {
+    invariant presses.size == found.size
+    invariant every j, press in presses { identical(press.contact, found[j]) }
+
     for edit press in presses { press.relax(edit bodies) }
   }
 
   for press in presses { press.resist_rolling(edit bodies) }
+  stop_creeping(edit bodies, found)
+}
+
+fn stop_creeping(edit bodies: [Body], found: [Contact]) {
+  claim every k, body in old bodies {
+    if is_clear(k, found) { identical(bodies[k], body) }
+  }
+
   for k, edit body in bodies {
     if body.top_speed() < creeping_speed and found.any(contact => contact.involves(k)) {
       (body.velocity, body.spin) = (Vec2.zero(), 0)
