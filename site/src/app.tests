@@ -325,3 +325,50 @@ test "whatever the key, it's obeyed even while the GPU is away" {
     expect shown[1] == shown[0]
   }
 }
+
+fn is_menu_open(tab: BrowserTab) -> Bool { tab.count(css("[role=option]")) > 0 }
+
+// An open menu lays a backdrop over the whole page, which is what a pointer then hits.
+fn click_over(tab: BrowserTab, target: Str) {
+  box = tab.bounding_box(target)
+  tab.point_at(css(".floating-backdrop"), box.x + box.width / 2, box.y + box.height / 2)
+  tab.pointer_down()
+  tab.pointer_up()
+}
+
+test "a hole's key works after Escape has closed the street menu" {
+  set_time_limit(5m)
+  tab = open_game()
+  tab.press("1")
+  tab.click("Street")
+  expect is_menu_open(tab)
+  for key in ["escape", "2"] { tab.press(key) }
+  wait(100ms)
+  expect not is_menu_open(tab) and tab.texts(css(".valve")) == ["0", "0", "30"]
+}
+
+test "R starts again after a click outside has closed the street menu" {
+  set_time_limit(5m)
+  tab = open_game()
+  tab.press("1")
+  wait(1.5s)
+  tab.click("Street")
+  click_over(tab, css("canvas"))
+  expect tab.texts(css(".clock")) == ["0:01"]
+  tab.press("r")
+  wait(100ms)
+  expect not is_menu_open(tab) and tab.texts(css(".valve")) == ["10", "10", "10"]
+  expect tab.texts(css(".clock")) == ["0:00"]
+}
+
+test "a street can be picked with the keyboard alone, and then played" {
+  set_time_limit(5m)
+  tab = open_game()
+  for key in ["1", "tab", each("enter", "space", "down"), "down", "enter"] { tab.press(key) }
+  wait(1.5s)
+  expect tab.texts(css(".valve")) == ["6", "6", "6", "6", "6"]
+  expect tab.has_text("Street", "2. Relay Road") and tab.texts(css(".clock")) == ["0:00"]
+  tab.press("1")
+  wait(100ms)
+  expect tab.texts(css(".valve")) == ["0", "7.5", "7.5", "7.5", "7.5"]
+}
