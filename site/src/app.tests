@@ -372,3 +372,58 @@ test "a street can be picked with the keyboard alone, and then played" {
   wait(100ms)
   expect tab.texts(css(".valve")) == ["0", "7.5", "7.5", "7.5", "7.5"]
 }
+
+type WayOut = keys(List<Text>) | click_on(Text) | pointer_away_then_tab
+
+const ways_out: List<WayOut> = [
+  :keys(["escape"]),
+  :keys(["2", "w", "r", "left", "escape", "escape"]),
+  :keys(["tab"]),
+  :keys(["shift+tab"]),
+  :pointer_away_then_tab,
+  :click_on("Street"),
+  :click_on("Start again"),
+  :click_on("Cover hole 1"),
+  :click_on(css("canvas")),
+]
+
+fn visit_menu(tab: BrowserTab, way_out: WayOut) {
+  tab.click("Street")
+  expect is_menu_open(tab)
+  match way_out {
+    :keys(presses) => for key in presses { tab.press(key) }
+    :click_on(target) => click_over(tab, target)
+    :pointer_away_then_tab => {
+      tab.hover("3. Bin Day")
+      tab.point_at(css(".floating-backdrop"), width / 2, height / 2)
+      tab.press("tab")
+    }
+  }
+}
+
+// The plumber is at work, so that every key of the game changes what's shown, even a lean.
+fn shown_after(tab: BrowserTab, way_out: WayOut?, key: Str) -> List<Text> {
+  tab.click("Start again")
+  tab.click("Watch")
+  wait(200ms)
+  if way_out is some(way) { visit_menu(tab, way) }
+  tab.press(key)
+  wait(200ms)
+  tab.texts(css(".top-bar, .valve, [role=option]"))
+}
+
+test "however the menu is left, the run is as it was, and each key does what it would have done" {
+  set_time_limit(10m)
+  tab = open_game()
+  tab.set_frame_rate(5)
+
+  // This street has no fourth hole, so that key does nothing.
+  untouched = shown_after(tab, none, "4")
+  for way in ways_out { expect shown_after(tab, way, "4") == untouched }
+
+  for command in keys.commands(3) {
+    usual = shown_after(tab, none, command.keys)
+    expect usual != untouched
+    for way in ways_out { expect shown_after(tab, way, command.keys) == usual }
+  }
+}
