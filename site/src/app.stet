@@ -41,7 +41,7 @@ view Page() {
     if play.has_gpu == false {
       <p class="panel notice" role="alert">"This page needs a browser with WebGPU."</p>
     } else {
-      <TopBar on.help={@shows_help = true}/>
+      <TopBar on.help={@shows_help = true} on.key={hear(value)}/>
       <Valves/>
     }
     if @shows_help {

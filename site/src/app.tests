@@ -427,3 +427,18 @@ test "however the menu is left, the run is as it was, and each key does what it 
     for way in ways_out { expect shown_after(tab, way, command.keys) == usual }
   }
 }
+
+test "whatever key the game has just had, the menu opens at this street, and its own keys work" {
+  set_time_limit(5m)
+  tab = open_game()
+  tab.press("tab")
+  for command in keys.commands(3) {
+    for opener in ["enter", "space", "down"] {
+      for key in [command.keys, opener] { tab.press(key) }
+      expect tab.texts(css("[role=option]:focus")) == ["1. Puddle Lane"]
+      tab.press("3")
+      expect tab.texts(css("[role=option]:focus")) == ["3. Bin Day"]
+      tab.press("escape")
+    }
+  }
+}

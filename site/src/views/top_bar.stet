@@ -7,11 +7,11 @@ import ../physics/kinds { Kind }
 import ../play
 import ../sound
 
-pub view TopBar(on.help) {
+pub view TopBar(on.help, on.key: KeyEvent) {
   <header class="top-bar">
     <div class="panel group">
       <h1><Icon name={icons.droplets}/><span>"Held Up by Water"</span></h1>
-      <StreetMenu/>
+      <StreetMenu on.key={on.key(value)}/>
       <span class="clock" role="timer">{clock_face(play.status.seconds)}</span>
     </div>
     <ul class="parcels" aria-label="Deliveries" aria-live="polite">
@@ -65,14 +65,26 @@ view Tools(on.help) {
   </div>
 }
 
-// The focus has to leave the menu, or it would take the number keys for itself.
+// The focus goes back to the street, so that a second Enter doesn't open the menu again.
 fn go_to(street: Size) {
   play.give(:open(street))
   Window.focus("street")
 }
 
-view StreetMenu() {
-  <menus.Select aria-label="Street">
+// Closing the menu gives the focus back to its button, which opens it again at a digit, a letter or
+// an arrow, and keeps that key from the page. Its handler runs before ours, so we can only undo that
+// before it's drawn, and send the key on by `on.key`.
+view StreetMenu(on.key: KeyEvent) {
+  fn hear_while_closed(key: KeyEvent) {
+    if key.key is "Enter" | " " | "ArrowDown" { return }
+    menus.close_menu()
+
+    // The button does let some keys through, and the page mustn't hear those twice.
+    key.stop_propagation()
+    on.key(key)
+  }
+
+  <menus.Select aria-label="Street" on.keydown={hear_while_closed(event)}>
     view label() {
       "{play.status.street + 1}. {streets.all[play.status.street].name}"
     }
