@@ -1,5 +1,5 @@
 import shading { direction, vec2 }
-import test_tabs { BrowserTab, becomes_true, css, open_blank_tab, open_tab, wait }
+import test_tabs { BrowserTab, becomes_true, css, open_blank_tab, open_tab, role, wait }
 import ./art/framing
 import ./game/crowd
 
@@ -371,6 +371,32 @@ test "a street can be picked with the keyboard alone, and then played" {
   tab.press("1")
   wait(100ms)
   expect tab.texts(css(".valve")) == ["0", "7.5", "7.5", "7.5", "7.5"]
+}
+
+test "picking the street that's open keeps its lids and its clock" {
+  set_time_limit(5m)
+  tab = open_game()
+  tab.press("1")
+  wait(5.2s)
+  tab.click("Street")
+  tab.click(role(:option, "1. Puddle Lane"))
+  wait(100ms)
+  expect not is_menu_open(tab) and tab.texts(css(".valve")) == ["0", "15", "15"]
+  expect tab.texts(css(".clock")) == ["0:05"]
+  tab.press("1")
+  wait(1s)
+  expect tab.texts(css(".valve")) == ["10", "10", "10"] and tab.texts(css(".clock")) == ["0:06"]
+}
+
+test "picking the street that's open leaves the plumber at work" {
+  set_time_limit(5m)
+  tab = open_game()
+  tab.click("Watch")
+  tab.click("Street")
+  tab.click(role(:option, "1. Puddle Lane"))
+  wait(100ms)
+  expect not is_menu_open(tab)
+  expect tab.is_visible("The plumber is at work. Touch a jet to take over.")
 }
 
 type WayOut = keys(List<Text>) | click_on(Text) | pointer_away_then_tab
