@@ -399,14 +399,16 @@ test "picking the street that's open leaves the plumber at work" {
   expect tab.is_visible("The plumber is at work. Touch a jet to take over.")
 }
 
-type WayOut = keys(List<Text>) | click_on(Text) | pointer_away_then_tab
+type WayOut = keys(List<Text>) | pick(Text) | click_on(Text) | pointer_away_then_tab
 
 const ways_out: List<WayOut> = [
   :keys(["escape"]),
   :keys(["2", "w", "r", "left", "escape", "escape"]),
+  :keys(["enter"]),
   :keys(["tab"]),
   :keys(["shift+tab"]),
   :pointer_away_then_tab,
+  :pick("1. Puddle Lane"),
   :click_on("Street"),
   :click_on("Start again"),
   :click_on("Cover hole 1"),
@@ -418,6 +420,7 @@ fn visit_menu(tab: BrowserTab, way_out: WayOut) {
   expect is_menu_open(tab)
   match way_out {
     :keys(presses) => for key in presses { tab.press(key) }
+    :pick(street) => tab.click(role(:option, street))
     :click_on(target) => click_over(tab, target)
     :pointer_away_then_tab => {
       tab.hover("3. Bin Day")

@@ -59,10 +59,13 @@ spec fn Session.is_fresh(self) -> Bool {
 }
 
 pub fn Session.obey(edit self, order: Order) {
-  // The player works the holes, and can't reach a street's toys, drops or deliveries.
+  // The player works the holes, and can't reach a street's toys, drops or deliveries. A run is
+  // only lost by asking for that, or for another street.
   claim match order {
     :move(_) => @world.differs_only_at_the_holes(old @world)
-    :open(_) | :restart => @is_fresh()
+    :open(street) if street == old @street => identical(self, old self)
+    :open(street) => @is_fresh() and @street == street
+    :restart => @is_fresh() and @street == old @street
     else => identical(@world, old @world) or old @world.street.is_playground()
   }
 
