@@ -83,7 +83,7 @@ pub fn Session.obey(edit self, order: Order) {
       if not is_follow_through { (@plumber, @has_started) = (none, true) }
       @hands.make(move, edit @world.fountains)
     }
-    :open(street) => self = Session(street)
+    :open(street) => if street != @street { self = Session(street) }
     :drop_in(kind) => if @world.street.is_playground() { @world.drop_in(kind) }
     :restart => self = Session(@street)
     :toggle_plumber => if @plumber is none { @call_plumber() } else { @plumber = none }

@@ -72,8 +72,8 @@ fn go_to(street: Size) {
 }
 
 // Closing the menu gives the focus back to its button, which opens it again at a digit, a letter or
-// an arrow, and keeps that key from the page. Its handler runs before ours, so we can only undo that
-// before it's drawn, and send the key on by `on.key`.
+// an arrow, and keeps that key from the page. Its handler runs before ours, so we can only undo
+// that before it's drawn, and send the key on by `on.key`.
 view StreetMenu(on.key: KeyEvent) {
   fn hear_while_closed(key: KeyEvent) {
     if key.key is "Enter" | " " | "ArrowDown" { return }
