@@ -4,11 +4,28 @@ import shading { Vec2, vec2 }
 import widgets/shortcuts
 import widgets/tooltips
 import ./art/framing
+import ./game/records { Records }
+import ./game/session { Session }
+import ./game/streets
 import ./play
 import ./views/help { Help }
 import ./views/keys
 import ./views/top_bar { TopBar }
 import ./views/valves { Valves }
+
+// A time is saved only for the street that's been finished, and only if the plumber had no turn.
+claim before Records.note(_, name, seconds) {
+  any Session.status returned run {
+    run.is_finished
+      and not run.was_helped
+      and seconds == run.seconds
+      and streets.all.get(run.street) is some(street)
+      and name == street.name
+  }
+}
+
+// Nothing else on the page saves anything.
+claim never uses Storage.set except [play.report]
 
 fn place_of(event: PointerEvent) -> Vec2 {
   size = vec2(F32(max(event.width, 1)), F32(max(event.height, 1)))

@@ -471,3 +471,55 @@ test "whatever key the game has just had, the menu opens at this street, and its
     }
   }
 }
+
+fn menu_rows(tab: BrowserTab) -> List<Text> {
+  tab.click("Street")
+  rows = tab.texts(css("[role=option]"))
+  tab.press("escape")
+  rows
+}
+
+test "a best time is shown beside the street where it was made, and no other" {
+  set_time_limit(5m)
+  tab = open_game()
+  go_to(tab, "6. No Parking")
+
+  // This leaves the focus on the menu's button, so all of the keys go by way of that.
+  var rows = menu_rows(tab)
+  expect rows.size == 8 and not rows.any(row => row.contains("best"))
+  for key in ["1", "3", "d", "d"] { tab.press(key) }
+  for _ in 0..9 { tab.press("right") }
+  wait(5s)
+  for key in ["1", "2"] { tab.press(key) }
+  wait(5s)
+  expect tab.is_visible("That took 0:09, and your best is 0:09.")
+
+  rows[5] = "6. No Parking best 0:09"
+  expect menu_rows(tab) == rows
+  go_to(tab, "6. No Parking best 0:09")
+  expect tab.is_visible("That took 0:09, and your best is 0:09.")
+  tab.reload()
+  expect menu_rows(tab) == rows
+}
+
+test "each time that has been saved is read back for its own street" {
+  set_time_limit(5m)
+  tab = open_game()
+  tab.store(
+    :local,
+    "records",
+    `{"best_seconds": {"Lantern Square": 77, "Bin Day": 33, "Moving Day": 55, "Puddle Lane": 11, `
+      + `"No Parking": 66, "Duck Crossing": 44, "Relay Road": 22}}`,
+  )
+  tab.reload()
+  expect menu_rows(tab) == [
+    "1. Puddle Lane best 0:11",
+    "2. Relay Road best 0:22",
+    "3. Bin Day best 0:33",
+    "4. Duck Crossing best 0:44",
+    "5. Moving Day best 0:55",
+    "6. No Parking best 1:06",
+    "7. Lantern Square best 1:17",
+    "8. Playground",
+  ]
+}

@@ -5,6 +5,13 @@ pub data Records { best_seconds: Map<Text, Int> = Map() }
 pub Records is Json
 
 pub fn Records.note(edit self, street: Str, seconds: Int) {
+  // The street keeps its quickest time, and no other street's is touched.
+  claim @best_seconds.get(street) is some(best)
+    and best == min(old @best_seconds.get(street) else seconds, seconds)
+  claim every other: Text {
+    other == street or @best_seconds.get(other) == (old @best_seconds).get(other)
+  }
+
   @best_seconds[street] = min(@best_seconds.get(street) else seconds, seconds)
 }
 

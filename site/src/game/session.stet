@@ -24,6 +24,8 @@ pub type Session {
   ticks_played: Int = 0,
   ticks_since_finish: Int? = none,
 }
+  // The street that's named, and that a best time goes to, is the one that's being played.
+  claim streets.all.get(@street) is some(named) and identical(@world.street, named)
 
 // What the page shows around the picture.
 pub data Status {
@@ -133,7 +135,7 @@ fn Session.send_plumber_to(edit self, street: Size) {
 
 pub fn Session.status(self) -> Status {
   spec to_deliver = @world.toys.filter(toy => toy.errand.roof is not none)
-  claim result.is_finished == (@ticks_since_finish is not none)
+  claim result.street == @street and result.is_finished == (@ticks_since_finish is not none)
   claim result.parcels.size == to_deliver.size and every k, parcel in result.parcels {
     parcel.kind == to_deliver[k].errand.kind
       and (parcel.stage == :delivered) == to_deliver[k].delivery.is_done

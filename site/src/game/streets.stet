@@ -108,3 +108,6 @@ test "each toy in a street looks different, and has a flat roof of its own" {
   expect Set.of(street.errands.map(errand => errand.kind)).size == street.errands.size
   expect Set.of(roofs).size == roofs.size and roofs.all(k => street.houses[k].roof == :flat)
 }
+
+// A best time is saved under its street's name.
+expect Set.of(all.map(street => street.name)).size == all.size
