@@ -523,3 +523,17 @@ test "each time that has been saved is read back for its own street" {
     "8. Playground",
   ]
 }
+
+test "sending the plumber away just before the finish sets no record" {
+  set_time_limit(5m)
+  tab = open_game()
+  go_to(tab, "6. No Parking")
+  tab.click("Watch")
+  expect becomes_true(60s, () => tab.is_visible("Car is settling"))
+  tab.click("Watch")
+  wait(100ms)
+  expect tab.attribute("Watch", "aria-pressed") == "false" and not tab.is_visible("All delivered!")
+  expect becomes_true(10s, () => tab.is_visible("All delivered!"))
+  expect tab.is_visible("The plumber helped, so this time isn't a record.")
+  expect tab.stored(:local, "records") is none
+}

@@ -26,6 +26,9 @@ pub type Session {
 }
   // The street that's named, and that a best time goes to, is the one that's being played.
   claim streets.all.get(@street) is some(named) and identical(@world.street, named)
+  // The plumber is never at an unfinished street unnoticed, and only a fresh start forgets that.
+  claim @plumber is none or @was_helped or @ticks_since_finish is not none
+  claim every method { @was_helped or not old @was_helped or @is_fresh() }
 
 // What the page shows around the picture.
 pub data Status {
@@ -73,6 +76,13 @@ pub fn Session.obey(edit self, order: Order) {
 
   claim @is_fresh() or @ticks_since_finish == old @ticks_since_finish
 
+  // A run counts as helped just when the plumber has been there between its start and its finish.
+  claim {
+    is_same_run = order is not :restart and @street == old @street
+    is_being_helped = @plumber is not none and @ticks_since_finish is none
+    @was_helped == (is_being_helped or (is_same_run and old @was_helped))
+  }
+
   // A pointer that holds no jet changes nothing, and a press or a key makes it the player's turn.
   claim if order is :move(move) and (old @hands).is_idle(move) { identical(self, old self) }
   claim if order is :move(move) and move is not (:point(_, _) | :release(_) | :cancel(_)) {
@@ -110,6 +120,11 @@ pub fn Session.step(edit self) {
       or (old @plumber is not none and @is_fresh())
   }
 
+  // The plumber's work counts as help unless the street was finished already, and nothing else
+  // does.
+  claim before Plumber.work { old @was_helped or old @ticks_since_finish is not none }
+  claim @was_helped == old @was_helped or (@plumber is not none and @is_fresh())
+
   if edit @plumber is some(plumber) { plumber.work(edit @world) }
   @world.step()
   crowd.step(edit @people, @world)
@@ -135,7 +150,8 @@ fn Session.send_plumber_to(edit self, street: Size) {
 
 pub fn Session.status(self) -> Status {
   spec to_deliver = @world.toys.filter(toy => toy.errand.roof is not none)
-  claim result.street == @street and result.is_finished == (@ticks_since_finish is not none)
+  claim result.street == @street and result.was_helped == @was_helped
+  claim result.is_finished == (@ticks_since_finish is not none)
   claim result.parcels.size == to_deliver.size and every k, parcel in result.parcels {
     parcel.kind == to_deliver[k].errand.kind
       and (parcel.stage == :delivered) == to_deliver[k].delivery.is_done
