@@ -1,5 +1,5 @@
 // The water on the road, which washes fallen toys back to a hole.
-import shading { abs, clamp }
+import shading { Vec2, abs, clamp }
 import ../physics/body { Body }
 import ../physics/units { tick_seconds }
 import ./streets { Street }
@@ -16,9 +16,14 @@ pub fn drain_for(street: Street, x: F32) -> F32? {
 
 pub fn sweep(edit body: Body, drain: F32) {
   // The current only ever pushes along the road.
-  claim identical(body.velocity.y, old body.velocity.y) and identical(body.at, old body.at)
+  claim is_pushed_sideways(old body, body)
 
   current = clamp((drain - body.at.x) * 2, -top_speed, top_speed)
   body.velocity.x += clamp((current - body.velocity.x) * 20, -strongest_pull, strongest_pull)
     * tick_seconds
+}
+
+// Nothing about the body has changed but its sideways speed.
+pub spec fn is_pushed_sideways(was: Body, now: Body) -> Bool {
+  identical(now, Body { ..was, velocity: Vec2 { x: now.velocity.x, y: was.velocity.y } })
 }

@@ -166,7 +166,7 @@ spec fn World.gives_no_help(self, k: Size, moved: Body, met: [Contact]) -> Bool 
   }
 
   identical(body, moved)
-    or (is_on_road and identical(height_and_climb(body), height_and_climb(moved)))
+    or (is_on_road and gutter.is_pushed_sideways(moved, body))
     or (toy.stranded_ticks >= 240 and identical(body, Body.on_road(toy.errand.kind, body.at.x)))
 }
 
