@@ -134,3 +134,36 @@ test "whatever the page sends, the session goes on, with its toys in the street"
     if status.is_watching and not status.is_finished { expect status.was_helped }
   }
 }
+
+// Plays a street for 20 seconds without turning a valve, and boils every drop and toy of every tick
+// down to one number.
+fn fingerprint(name: Str) -> u32 {
+  street = streets.all.find_where(street => street.name == name) else panic("there's such a street")
+  var session = Session(street), dice = random.new(1), print: u32 = 0
+  for tick in 0..20 * 60 {
+    if tick % 90 == 89 {
+      session.obey(:move(:toggle(dice.below(session.world.street.holes.size))))
+      session.obey(:move(:choose(1)))
+      for _ in 0..3 { session.obey(:move(:lean(dice.below(3) - 1))) }
+    }
+
+    session.step()
+    for at in session.world.drops.map(drop => drop.at) + session.world.bodies.map(body => body.at) {
+      print = (print *% 31 +% at.x.bits()) *% 31 +% at.y.bits()
+    }
+  }
+
+  print
+}
+
+// These numbers were taken from the game as it was before it had valves.
+test fingerprint {
+  "Puddle Lane"    => 451609492
+  "Relay Road"     => 693405274
+  "Bin Day"        => 195752801
+  "Duck Crossing"  => 595124958
+  "Moving Day"     => 1224581483
+  "No Parking"     => 3362357339
+  "Lantern Square" => 1331655926
+  "Playground"     => 3618925844
+}
