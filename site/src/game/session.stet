@@ -41,7 +41,8 @@ pub data Status {
   was_helped: Bool,
 }
 
-pub data Hole { x: F32, is_open: Bool, drops_a_tick: F64 }
+// `mean_tenths` is the hole's average share, in tenths of a drop.
+pub data Hole { x: F32, is_open: Bool, mean_tenths: Int }
 pub data Parcel { kind: Kind, stage: Stage }
 
 pub table Stage | label: Str {
@@ -158,12 +159,13 @@ pub fn Session.status(self) -> Status {
   }
 
   fountains = @world.fountains
+  tenths = fountains.main.mean_tenths()
   Status {
     street: @street,
     holes: List.filled_by(fountains.jets.size, k => Hole {
       x: fountains.jets[k].x,
       is_open: fountains.main.is_open[k],
-      drops_a_tick: fountains.main.mean_share(k),
+      mean_tenths: tenths[k],
     }),
     parcels: @world.toys
       .filter(toy => toy.errand.roof is not none)

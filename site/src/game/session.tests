@@ -129,7 +129,7 @@ test "whatever the page sends, the session goes on, with its toys in the street"
     session.obey(any_order(edit dice))
     for _ in 0..dice.below(12) { session.step() }
     status = session.status()
-    expect status.holes.sum(hole => (hole.drops_a_tick * 2).to_int() else 0) == 60
+    expect status.holes.sum(hole => hole.mean_tenths) == 300
     expect session.world.bodies.all(body => body.at.x.abs() < 18 and 0 < body.at.y < 100)
     if status.is_watching and not status.is_finished { expect status.was_helped }
   }

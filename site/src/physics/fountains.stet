@@ -24,7 +24,7 @@ pub fn Fountains.new(holes: [F32]) -> Fountains {
   require 1 <= holes.size <= water_main.most_holes
 
   main = Main(holes.size)
-  Fountains { main, jets: holes.map(x => Jet { x }), head: F32(main.head()) / 100 }
+  Fountains { main, jets: holes.map(x => Jet { x }), head: F32(main.head()) / 1000 }
 }
 
 pub fn Fountains.toggle(edit self, hole: Size) {
@@ -50,7 +50,7 @@ pub fn Fountains.aim_through(edit self, hole: Size, point: Vec2) {
 
 // `riders` are the places of the toys that a jet may be carrying.
 pub fn Fountains.step(edit self, riders: [Vec2]) {
-  @head = mix(@head, F32(@main.head()) / 100, 3 * tick_seconds)
+  @head = mix(@head, F32(@main.head()) / 1000, 3 * tick_seconds)
 
   // A jet with a toy on it swings gently, and a tall one most of all, so that the toy can follow.
   (speed, laden_swing) = (@speed(), 0.66 / @head)

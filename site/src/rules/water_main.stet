@@ -1,4 +1,4 @@
-// The burst main: which of its holes are open, and how its supply is shared among them.
+// The burst main: which of its holes are open, how far, and how its supply is shared among them.
 
 // How many drops leave the main in each tick, however many holes are open.
 pub const supply = 30
@@ -6,15 +6,26 @@ pub const most_holes = 6
 
 pub type HoleCount = Int where 1 <= it <= most_holes
 
-pub type Main { pub readonly is_open: List<Bool> }
-  claim @is_open.size <= most_holes
+// How far a hole's valve is open, in quarters.
+pub const fully_open = 4
+pub type Setting = Int where 1 <= it <= fully_open
+
+// How high an upright jet rises from one whole hole, from two and so on, in millimeters.
+const heads = [15_000, 12_000, 9500, 7500, 6000, 4800]
+
+// A hole is open if it has no lid, whatever its valve's setting.
+pub type Main { pub readonly is_open: List<Bool>, pub readonly settings: List<Setting> }
+  claim @is_open.size <= most_holes and @settings.size == @is_open.size
   // The water always has a way out.
   claim @is_open.count(open => open) >= 1
+  // A lid never turns a valve, even by blowing off.
+  claim every method except [turn] { @settings == old @settings }
 
 pub fn Main.new(holes: HoleCount) -> Main {
   claim result.is_open == List.filled(holes, true)
+  claim every setting in result.settings { setting == 4 }
 
-  Main { is_open: List.filled(holes, true) }
+  Main { is_open: List.filled(holes, true), settings: List.filled(holes, Setting(fully_open)) }
 }
 
 pub fn Main.open_count(self) -> HoleCount { @is_open.count(open => open) }
@@ -41,54 +52,84 @@ pub fn Main.cover(edit self, hole: Size) {
   }
 }
 
+// Widens a valve by some quarters, or narrows it if that's negative. It stops at either end.
+pub fn Main.turn(edit self, hole: Size, by: Int) {
+  require hole < @settings.size
+  claim @is_open == old @is_open
+  claim every k, was in old @settings {
+    @settings[k] == if k == hole { max(1, min(was + by, 4)) } else { was }
+  }
+
+  @settings[hole] = (@settings[hole] + by).clamp(1, fully_open)
+}
+
+// How many quarters of each hole the water can get through.
+pub fn Main.outlets(self) -> List<Size> {
+  claim result.size == @is_open.size
+  claim every k, outlet in result {
+    outlet == if @is_open[k] { @settings[k] } else { 0 }
+  }
+
+  List.filled_by(@is_open.size, k => if @is_open[k] { Size(@settings[k]) } else { 0 })
+}
+
 // How many drops leave each hole in this tick. Where the supply doesn't divide evenly, the holes
 // take turns to have the odd drops.
 pub fn Main.shares(self, tick: Size) -> List<Size> {
   claim result.size == @is_open.size
   claim result.sum() == supply
-  claim every k, share in result { is_fair(share, @is_open[k], @open_count()) }
+  claim every k, share in result { is_fair(share, @outlets()[k], @outlets().sum()) }
 
-  open_count = @open_count()
-  var shares = List<Size>(), carry = tick % open_count
-  for hole, is_open in @is_open {
-    invariant 0 <= carry < open_count
-    invariant shares.sum() * open_count + carry
-      == tick % open_count + supply * @is_open[..hole].count(open => open)
-    invariant every k, share in shares { is_fair(share, @is_open[k], open_count) }
+  outlets = @outlets()
+  total = outlets.sum()
 
-    due = if is_open { carry + supply } else { carry }
-    shares.push(due / open_count)
-    carry = due % open_count
+  // Whole holes take their turns a hole at a time, and others a quarter at a time.
+  stride = if outlets.all(outlet => outlet % fully_open == 0) { fully_open } else { 1 }
+  first_carry = tick * stride % total
+  var shares = List<Size>(), carry = first_carry
+  for hole, outlet in outlets {
+    invariant 0 <= carry < total
+    invariant shares.sum() * total + carry == first_carry + supply * outlets[..hole].sum()
+    invariant every k, share in shares { is_fair(share, outlets[k], total) }
+
+    due = carry + supply * outlet
+    shares.push(due / total)
+    carry = due % total
   }
 
   shares
 }
 
-// How many drops leave a hole in a tick, on average, once every open hole has had its turn.
-pub fn Main.mean_share(self, hole: Size) -> F64 {
-  round = List.filled_by(@open_count(), tick => @shares(tick)[hole])
-  F64(round.sum()) / F64(round.size)
+// An open hole is less than one drop from its part of the supply, and a covered one gets nothing.
+spec fn is_fair(share: Int, outlet: Int, total: Int) -> Bool {
+  if outlet > 0 { (share - 1) * total < 30 * outlet < (share + 1) * total } else { share == 0 }
 }
 
-// An open hole is less than one drop from an equal share, and a covered one gets nothing.
-spec fn is_fair(share: Int, is_open: Bool, open_count: Int) -> Bool {
-  if is_open { (share - 1) * open_count < supply < (share + 1) * open_count } else { share == 0 }
+// Each hole's average share, in tenths of a drop. They're rounded down, and then those that lost
+// most are rounded up instead, leftmost first, until they add up to the supply.
+pub fn Main.mean_tenths(self) -> List<Int> {
+  claim result.size == @is_open.size
+  claim result.sum() == 300
+
+  outlets = @outlets()
+  (total, whole) = (outlets.sum(), supply * 10)
+  var tenths = outlets.map(outlet => whole * outlet / total)
+  losers =
+    List.filled_by(outlets.size, hole => hole).sorted_by(hole => -(whole * outlets[hole] % total))
+  for hole in losers[..whole - tenths.sum()] { tenths[hole] += 1 }
+  tenths
 }
 
-// How high an upright jet rises, in centimeters.
+// How high an upright jet rises, in millimeters. It falls by even steps from one whole number of
+// holes to the next.
 pub fn Main.head(self) -> Int {
-  match @open_count() {
-    1 => 1500
-    2 => 1200
-    3 => 950
-    4 => 750
-    5 => 600
-    else => 480
-  }
+  quarters = max(@outlets().sum(), fully_open)
+  (below, above) = (heads[quarters / fully_open - 1], heads[quarters.ceil_div(fully_open) - 1])
+  below + (above - below) * (quarters % fully_open) / fully_open
 }
 
-// Whichever two ticks are compared, covering a hole gives every other open hole more drops, and
-// throws them higher.
+// While the valves are fully open, covering a hole gives every other open hole more drops,
+// whichever two ticks are compared, and throws them higher.
 pub proof fn covering_strengthens_the_others(
   before: Main,
   hole: Size,
@@ -97,6 +138,7 @@ pub proof fn covering_strengthens_the_others(
 ) {
   require hole < before.is_open.size and other < before.is_open.size and hole != other
   require before.is_open[hole] and before.is_open[other]
+  require every setting in before.settings { setting == 4 }
   claim covered(before, hole).shares(ticks.1)[other] > before.shares(ticks.0)[other]
   claim covered(before, hole).head() > before.head()
 }

@@ -1,10 +1,10 @@
 test "each hole that's covered gives its drops to the others" {
   var main = Main(3)
-  expect main.shares(0) == [10, 10, 10] and main.head() == 950
+  expect main.shares(0) == [10, 10, 10] and main.head() == 9500
   main.cover(1)
-  expect main.shares(0) == [15, 0, 15] and main.head() == 1200
+  expect main.shares(0) == [15, 0, 15] and main.head() == 12_000
   main.cover(0)
-  expect main.shares(0) == [0, 0, 30] and main.head() == 1500
+  expect main.shares(0) == [0, 0, 30] and main.head() == 15_000
   main.uncover(1)
   expect main.shares(0) == [0, 15, 15]
 }
@@ -37,7 +37,89 @@ test "however the lids are set, the open holes have equal shares over a second" 
 
   for hole, is_open in main.is_open {
     expected = if is_open { 30 / F64(open) } else { 0 }
-    expect main.mean_share(hole) == expected
+    expect F64(main.mean_tenths()[hole]) == expected * 10
     expect F64(List.filled_by(60, tick => main.shares(1001 + tick)[hole]).sum()) == expected * 60
+  }
+}
+
+// A main with these settings, where 0 stands for a covered hole.
+fn main_with(outlets: [Int]) -> Main {
+  var main = Main(outlets.size)
+  for hole, outlet in outlets {
+    if outlet == 0 { main.cover(hole) } else { main.turn(hole, outlet - 4) }
+  }
+
+  main
+}
+
+// Every way to set some holes that leaves one open.
+fn all_ways(holes: Int) -> List<List<Int>> {
+  List.filled_by(5.pow(holes) - 1, way => List.filled_by(holes, k => (way + 1) / 5.pow(k) % 5))
+}
+
+fn drops_in(main: Main, first_tick: Int, ticks: Int) -> List<Int> {
+  var drops = List.filled(main.is_open.size, 0)
+  for tick in first_tick..first_tick + ticks {
+    for hole, share in main.shares(tick) { drops[hole] += share }
+  }
+
+  drops
+}
+
+test "a valve stops at either end, and no lid turns it" {
+  var main = Main(2)
+  main.turn(1, 1)
+  for _ in 0..4 { main.turn(0, -1) }
+  expect main.settings == [1, 4] and main.shares(0) == [6, 24]
+  main.cover(0)
+  main.turn(0, 1)
+  expect main.settings == [2, 4] and main.shares(0) == [0, 30]
+  main.cover(1)
+  expect main.settings == [2, 4] and main.shares(0) == [10, 20]
+}
+
+test "in any 18 ticks in a row, a half-open hole gives 60 drops and four whole ones 120 each" {
+  expect drops_in(main_with([4, 2, 4, 4, 4]), each(0..40), 18) == [120, 60, 120, 120, 120]
+}
+
+test "however the valves and lids are set, the averages are exact" {
+  set_time_limit(120s)
+  for way in all_ways(each(1..=most_holes)) {
+    expect drops_in(main_with(way), 1001, way.sum()) == way.map(outlet => 30 * outlet)
+  }
+}
+
+test "the jets fall by even steps between whole holes, and are no higher below one" {
+  heights = List.filled_by(24, k => {
+    main_with(List.filled_by(6, hole => (k + 1 - hole * 4).clamp(0, 4))).head()
+  })
+
+  expect heights == [
+    15_000, 15_000, 15_000, 15_000, 14_250, 13_500, 12_750, 12_000, 11_375, 10_750, 10_125, 9500,
+    9000, 8500, 8000, 7500, 7125, 6750, 6375, 6000, 5700, 5400, 5100, 4800,
+  ]
+}
+
+test "the missing tenths go to the holes that lost most, and in a tie to the leftmost" {
+  expect main_with([3, 4, 4]).mean_tenths() == [82, 109, 109]
+  expect main_with([4, 4, 3]).mean_tenths() == [109, 109, 82]
+  expect main_with([1, 4, 4]).mean_tenths() == [34, 133, 133]
+  expect main_with([0, 4, 1, 4]).mean_tenths() == [0, 134, 33, 133]
+  expect main_with([4, 2, 4, 4, 4]).mean_tenths() == [67, 33, 67, 67, 66]
+}
+
+test "however the valves and lids are set, no hole is rounded up ahead of one that lost more" {
+  set_time_limit(120s)
+  for way in all_ways(each(1..=most_holes)) {
+    (total, tenths) = (way.sum(), main_with(way).mean_tenths())
+    lost = way.map(outlet => 300 * outlet % total)
+    gained = List.filled_by(way.size, k => tenths[k] - 300 * way[k] / total)
+    expect tenths.sum() == 300
+    for k in 0..way.size {
+      expect gained[k] == 0 or (gained[k] == 1 and lost[k] > 0)
+      for j in 0..way.size {
+        if gained[k] > gained[j] { expect lost[k] > lost[j] or (lost[k] == lost[j] and k < j) }
+      }
+    }
   }
 }

@@ -6,7 +6,7 @@ import ../play
 import ../rules/water_main { supply }
 
 pub view Valves() {
-  live shares = play.status.holes.map(hole => "{hole.drops_a_tick}")
+  live shares = play.status.holes.map(hole => "{F64(hole.mean_tenths) / 10}")
 
   for k, hole in play.status.holes key k {
     place = framing.to_window(play.aspect, vec2(hole.x, main_level)) * 100
