@@ -537,3 +537,34 @@ test "sending the plumber away just before the finish sets no record" {
   expect tab.is_visible("The plumber helped, so this time isn't a record.")
   expect tab.stored(:local, "records") is none
 }
+
+fn valves_after(tab: BrowserTab, presses: [Str]) -> List<Text> {
+  for key in presses { tab.press(key) }
+  wait(100ms)
+  tab.texts(css(".valve"))
+}
+
+test "Q narrows the first valve as far as a quarter, and E widens it again" {
+  set_time_limit(5m)
+  tab = open_game()
+  expect valves_after(tab, ["q"]) == ["8.2", "10.9", "10.9"]
+  wait(1s)
+  expect tab.texts(css(".clock")) == ["0:01"]
+  expect valves_after(tab, ["q"]) == ["6", "12", "12"]
+  expect valves_after(tab, ["q"]) == ["3.4", "13.3", "13.3"]
+  expect valves_after(tab, ["q"]) == ["3.4", "13.3", "13.3"]
+  expect valves_after(tab, ["e", "e", "e", "e"]) == ["10", "10", "10"]
+}
+
+test "a narrowed jet is drawn thinner" {
+  set_time_limit(5m)
+  tab = open_game()
+  play_for(tab, 1s)
+  expect wetness(tab, -0.4, 0.4, 1) > 16
+  expect valves_after(tab, ["d", "d", "q", "q", "q"]) == ["13.4", "3.3", "13.3"]
+
+  // The chosen jet has dots drawn over it.
+  tab.press("d")
+  play_for(tab, 1s)
+  expect wetness(tab, -0.4, 0.4, 1) < 5 and wetness(tab, 0, 0.4, 1) > 12
+}

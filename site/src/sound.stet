@@ -1,7 +1,9 @@
-// The hiss of the jets, the clank of a lid and the chime of a delivery. It's off until asked for.
+// The hiss of the jets, the clank of a lid or a valve, and the chime of a delivery. It's off until
+// asked for.
 import browser
 import shading { random }
 import ./game/session { Status }
+import ./rules/water_main { fully_open }
 
 const noise_samples = 88_200
 
@@ -41,8 +43,11 @@ fn cue_for(before: Status, now: Status) -> Cue? {
 
 fn delivered(status: Status) -> Int { status.parcels.count(parcel => parcel.stage == :delivered) }
 
-// The fewer holes are open, the shriller the water is.
-fn hiss_pitch(status: Status) -> F64 { 600 + 1800 / F64(status.holes.count(hole => hole.is_open)) }
+// The higher the pressure, the shriller the water is.
+fn hiss_pitch(status: Status) -> F64 {
+  quarters = status.holes.filter(hole => hole.is_open).sum(hole => hole.setting)
+  600 + 1800 / max(F64(quarters) / fully_open, 1)
+}
 
 fn start_hiss(context: AudioContext, pitch: F64) -> BiquadFilterNode {
   noise = AudioBuffer(length: noise_samples, sample_rate: 44_100)

@@ -21,8 +21,8 @@ const iron = srgb(0x3c6573)
 const deep_water = srgb(0x1a86d6)
 const bubbles = srgb(0xa8ecff)
 
-// `flow` is 1 for a hole that has the whole supply.
-data Riser { x: F32, lean: F32, flow: F32 }
+// `flow` is 1 for a hole that has the whole supply, and `bore` for one whose valve is fully open.
+data Riser { x: F32, lean: F32, flow: F32, bore: F32 }
 
 pub fn draw(edit pass: RenderPass, fountains: Fountains, light: Light) {
   pass.draw_quads(
@@ -40,10 +40,12 @@ pub fn draw(edit pass: RenderPass, fountains: Fountains, light: Light) {
 }
 
 fn risers(fountains: Fountains) -> List<Riser> {
+  outlets = fountains.main.outlets()
   List.filled_by(fountains.jets.size, hole => Riser {
     x: fountains.jets[hole].x,
     lean: fountains.jets[hole].lean,
-    flow: if fountains.main.is_open[hole] { 1 / F32(fountains.main.open_count()) } else { 0 },
+    flow: F32(outlets[hole]) / F32(outlets.sum()),
+    bore: fountains.bore(hole),
   })
 }
 
@@ -128,7 +130,7 @@ fn Riser.paint_hole(self, edit paint: Paint, p: Vec2, light: Light) {
     up = heading(@lean)
     nozzle = vec2(p.cross(up), p.dot(up))
     paint.piece(
-      max(box(nozzle, 0, -0.2, 1.25, 0.8, 0.08), -0.2 - p.y),
+      max(box(nozzle, 0, -0.2, 0.4 + 0.85 * @bore, 0.8, 0.08), -0.2 - p.y),
       brass * (1 - nozzle.x * 0.6),
     )
   } else {

@@ -15,13 +15,15 @@ pub type Move =
   | release(id: Int)
   | cancel(id: Int)
   | toggle(hole: Size)
+  | turn(hole: Size, by: Int)
+  | turn_chosen(by: Int)
   | choose(by: Int)
   | lean(by: Int)
   | straighten
 
 data Grip { hole: Size, from: Vec2, first_aim: F32, is_drag: Bool = false }
 
-// `chosen` is the hole that the keys lean.
+// `chosen` is the hole that the keys lean, and whose valve they turn.
 pub type Hands { pub readonly chosen: Size? = none, grips: Map<Int, Grip> = Map() }
 
 pub fn Hands.new() -> Hands { Hands {} }
@@ -45,6 +47,8 @@ pub fn Hands.make(edit self, move: Move, edit fountains: Fountains) {
     :release(id) => if @grips.swap_remove(id) is some(grip) { grip.let_go(edit fountains) }
     :cancel(id) => _ = @grips.swap_remove(id)
     :toggle(hole) => if hole < fountains.jets.size { fountains.toggle(hole) }
+    :turn(hole, by) => if hole < fountains.jets.size { fountains.turn(hole, by) }
+    :turn_chosen(by) => fountains.turn(@chosen else 0, by)
     :choose(by) => @chosen = (@chosen.map(hole => hole + by) else 0).floor_mod(fountains.jets.size)
     :lean(by) => {
       hole = @chosen else 0

@@ -29,3 +29,11 @@ test "the keys choose a jet, lean it and straighten it" {
   expect aims(after(moves)) == ["0.00", "0.00", "-0.08"]
   expect aims(after(moves + [:straighten])) == ["0.00", "0.00", "0.00"]
 }
+
+test "the keys turn the chosen jet's valve, or else the first, and a button turns its own" {
+  expect after([:turn_chosen(-1)]).main.settings == [3, 4, 4]
+  expect after([:choose(1), :choose(1), :turn_chosen(-1)]).main.settings == [4, 3, 4]
+  expect after([:press(1, vec2(5, 3)), :turn_chosen(-1)]).main.settings == [4, 4, 3]
+  expect after([:choose(1), :turn(2, -1), :turn_chosen(-1), :turn(5, -1)]).main.settings
+    == [3, 4, 3]
+}

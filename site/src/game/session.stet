@@ -1,6 +1,7 @@
 // All that goes on behind the page: which street is open, who's playing it and for how long.
 import ../physics/kinds { Kind }
 import ../physics/units { ticks_per_second }
+import ../rules/water_main { Setting }
 import ./crowd { Person }
 import ./hands { Hands, Move }
 import ./plumber { Plumber }
@@ -42,7 +43,7 @@ pub data Status {
 }
 
 // `mean_tenths` is the hole's average share, in tenths of a drop.
-pub data Hole { x: F32, is_open: Bool, mean_tenths: Int }
+pub data Hole { x: F32, is_open: Bool, setting: Setting, mean_tenths: Int }
 pub data Parcel { kind: Kind, stage: Stage }
 
 pub table Stage | label: Str {
@@ -165,6 +166,7 @@ pub fn Session.status(self) -> Status {
     holes: List.filled_by(fountains.jets.size, k => Hole {
       x: fountains.jets[k].x,
       is_open: fountains.main.is_open[k],
+      setting: fountains.main.settings[k],
       mean_tenths: tenths[k],
     }),
     parcels: @world.toys

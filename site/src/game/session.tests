@@ -38,6 +38,50 @@ test "a move takes over from the plumber, but the help isn't forgotten" {
   expect not session.status().is_watching and session.status().was_helped
 }
 
+test "a turn starts the clock and takes over from the plumber, even past a valve's end" {
+  turn: Move = each(:turn(2, -1), :turn(2, 1), :turn_chosen(-1), :turn_chosen(1))
+  var session = Session(0)
+  session.obey(:move(turn))
+  run_for(edit session, 1)
+  expect session.status().seconds == 1
+
+  session.obey(:toggle_plumber)
+  session.obey(:move(turn))
+  expect not session.status().is_watching
+}
+
+// Opens a street and turns its valves to these settings, where 0 stands for a lid.
+fn set_to(street: Size, outlets: [Int]) -> Session {
+  var session = Session(street)
+  for hole, outlet in outlets {
+    session.obey(:move(if outlet == 0 { :toggle(hole) } else { :turn(hole, outlet - 4) }))
+  }
+
+  session
+}
+
+fn settles_at(take session: Session, meters: F32) -> Bool {
+  run_for(edit session, 5)
+  (session.world.fountains.head - meters).abs() < 0.001
+}
+
+test "the jets settle at the height that the uncovered settings add up to" {
+  expect settles_at(set_to(1, [4, 2, 4, 4, 4]), 6.75) and settles_at(set_to(0, [2, 0, 0]), 15)
+  expect settles_at(set_to(0, [2, 2, 2]), 13.5) and settles_at(set_to(0, [4, 4, 4]), 9.5)
+  expect settles_at(set_to(5, [0, 4, 1]), 14.25)
+}
+
+test "the car rides high with a narrow jet waiting beside it" {
+  var session = Session(5)
+  run_for(edit session, 3)
+  for move in [Move.toggle(0), :turn(2, -3)] { session.obey(:move(move)) }
+  run_for(edit session, 4)
+  for _ in 0..10 * 60 {
+    session.step()
+    expect session.world.bodies[0].at.y > 5
+  }
+}
+
 test "toys can be dropped only into the playground, which holds ten and is never finished" {
   var street = Session(0), playground = Session(7)
   street.obey(:drop_in(:car))
@@ -105,7 +149,7 @@ test "letting go of a pointer that held no jet doesn't start the clock, or stop 
 fn any_order(edit dice: random.Rng) -> Order {
   (id, way) = (dice.below(3), dice.below(2) * 2 - 1)
   at = vec2(F32(dice.float()) * 120 - 60, F32(dice.float()) * 80 - 20)
-  match dice.below(60) {
+  match dice.below(76) {
     0 => :open(dice.below(streets.all.size))
     1 => :restart
     2..=4 => :toggle_plumber
@@ -117,6 +161,8 @@ fn any_order(edit dice: random.Rng) -> Order {
     39..=48 => :move(:toggle(dice.below(6)))
     49..=52 => :move(:choose(way))
     53..=58 => :move(:lean(way))
+    59..=68 => :move(:turn(dice.below(6), way))
+    69..=74 => :move(:turn_chosen(way))
     else => :move(:straighten)
   }
 }

@@ -106,11 +106,12 @@ test "in each tick that no drop touches a ball in the air, it falls freely" {
 
 test "however the holes are worked, the toys stay in the street and out of the houses" {
   set_time_limit(120s)
-  number = each(0..streets.all.size)
+  (number, turns_valves) = (each(0..streets.all.size), each(false, true))
   var world = World(streets.all[number]), dice = random.new(u64(number))
   for _ in 0..40 {
     hole = dice.below(world.street.holes.size)
     if dice.below(2) == 0 { world.fountains.toggle(hole) }
+    if turns_valves { world.fountains.turn(hole, dice.below(7) - 3) }
     world.fountains.aim(hole, F32(dice.float()) - 0.5)
     run_for(edit world, 1 + dice.below(2))
     for body in world.bodies {
@@ -188,6 +189,9 @@ test "a toy with a stray one against its side stays on its roof, and counts once
 
 test "in every tick, 30 drops rise into the street, each from a hole whose share it is" {
   var world = World(Street { ..streets.all[7], errands: [], covered: [] })
+  for hole, by in each([0, 0, 0, 0, 0, 0], [-3, 0, -1, -2, -3, 0]) {
+    world.fountains.turn(hole, by)
+  }
 
   // The sixth lid blows them all off.
   for lid in [1, 4, 0, 3, 5, 2, 3] {

@@ -1,6 +1,6 @@
 // The jets that rise from the main's holes.
 import shading { Vec2, clamp, cos, mix, random, sin, sqrt, vec2 }
-import ../rules/water_main { Main, supply }
+import ../rules/water_main { Main, fully_open, supply }
 import ./drop { Drop }
 import ./units { gravity, tick_seconds }
 
@@ -10,6 +10,7 @@ pub const most_lean: F32 = 0.5
 // This is in radians a second.
 const free_swing: F32 = 0.9
 
+// This is for a valve that's fully open.
 const hole_width: F32 = 0.85
 
 // A jet's `lean` swings toward its `aim`.
@@ -18,7 +19,8 @@ pub data Jet { x: F32, lean: F32 = 0, aim: F32 = 0 }
 // `head` is how high the water rises now. It takes a moment to catch up with the main's.
 pub type Fountains { pub readonly main: Main, pub readonly jets: List<Jet>, pub readonly head: F32 }
   claim @jets.size == @main.is_open.size
-  claim every method except [toggle] { @main == old @main }
+  claim every method except [toggle, turn] { @main == old @main }
+  claim every method except [turn] { @main.settings == old @main.settings }
 
 pub fn Fountains.new(holes: [F32]) -> Fountains {
   require 1 <= holes.size <= water_main.most_holes
@@ -37,6 +39,16 @@ pub fn Fountains.toggle(edit self, hole: Size) {
 
   if @main.is_open[hole] { @main.cover(hole) } else { @main.uncover(hole) }
 }
+
+pub fn Fountains.turn(edit self, hole: Size, by: Int) {
+  require hole < @jets.size
+  claim identical(@jets, old @jets) and @main.is_open == old @main.is_open
+
+  @main.turn(hole, by)
+}
+
+// How wide a hole's jet is, where 1 is its full width.
+pub fn Fountains.bore(self, hole: Size) -> F32 { F32(@main.settings[hole]) / fully_open }
 
 pub fn Fountains.aim(edit self, hole: Size, lean: F32) {
   @jets[hole].aim = clamp(lean, -most_lean, most_lean)
@@ -71,7 +83,7 @@ pub fn Fountains.spout(self, tick: Size) -> List<Drop> {
   shares = @main.shares(tick)
   for hole, share in shares {
     first = tick * supply + drops.size
-    drops.append(List.filled_by(share, k => @jets[hole].drop(@speed(), first + k)))
+    drops.append(List.filled_by(share, k => @jets[hole].drop(@speed(), @bore(hole), first + k)))
   }
 
   drops
@@ -80,9 +92,9 @@ pub fn Fountains.spout(self, tick: Size) -> List<Drop> {
 pub fn heading(lean: F32) -> Vec2 { vec2(sin(lean), cos(lean)) }
 
 // Each drop starts a random part of a tick's flight down the hole, so that the jet has no gaps.
-fn Jet.drop(self, speed: F32, serial: Int) -> Drop {
+fn Jet.drop(self, speed: F32, bore: F32, serial: Int) -> Drop {
   seed = serial * 5
-  across = random(seed) - 0.5
+  across = (random(seed) - 0.5) * bore
   velocity = heading(@lean + across * 0.04 + (random(seed + 1) - 0.5) * 0.035) * speed
     * mix(0.97, 1.03, random(seed + 2))
   at = vec2(@x + across * hole_width, 0) - velocity * tick_seconds * random(seed + 3)

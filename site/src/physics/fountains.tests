@@ -31,3 +31,13 @@ test "only a jet with a toy on it swings gently" {
   for _ in 0..30 { fountains.step([vec2(5, 6)]) }
   expect fountains.jets[0].lean > 0.39 and 0.02 < fountains.jets[1].lean < 0.03
 }
+
+test "each quarter that a valve is narrowed makes its jet thinner, and no other" {
+  var fountains = Fountains([-5, 5])
+  for width in [F32(0.85), 0.64, 0.43, 0.22] {
+    drops = List.filled_by(60, tick => fountains.spout(tick)).flat_map(it => it)
+    reach = drops.filter(it => it.at.x < 0).map(it => abs(it.at.x + 5)).max() else 0
+    expect abs(reach * 2 - width) < 0.03 and drops.any(it => it.at.x > 5.4)
+    fountains.turn(0, -1)
+  }
+}
