@@ -1,10 +1,11 @@
 // Plays a street for someone who would rather watch. The plumber has just the player's controls: a
-// lid and an aim for each hole.
+// lid, a valve and an aim for each hole.
 import shading { Vec2, abs, clamp }
 import ../physics/body { Body }
 import ../physics/fountains { Fountains }
 import ../physics/kinds { Kind }
 import ../physics/units { ticks_per_second }
+import ../rules/water_main { Setting, fully_open }
 import ./gutter
 import ./house { House }
 import ./world { World }
@@ -38,7 +39,11 @@ pub fn Plumber.work(edit self, edit world: World) {
   if edit @trip is some(trip) { trip.follow(world) }
   trip = @trip else return
   body = world.bodies[trip.toy]
-  for hole in 0..world.fountains.jets.size { world.fountains.aim(hole, 0) }
+  for hole in 0..world.fountains.jets.size {
+    world.fountains.aim(hole, 0)
+    set_valve(edit world.fountains, hole, fully_open)
+  }
+
   if trip.has_arrived(body) {
     trip.set_down(edit world.fountains)
   } else {
@@ -113,6 +118,10 @@ fn farthest_first(fountains: Fountains, x: F32) -> List<Size> {
   List
     .filled_by(fountains.jets.size, hole => Size(hole))
     .sorted_by(hole => -abs(fountains.jets[hole].x - x))
+}
+
+fn set_valve(edit fountains: Fountains, hole: Size, setting: Setting) {
+  fountains.turn(hole, setting - fountains.main.settings[hole])
 }
 
 // Holes are opened first, since covering the last one would blow the lids off.

@@ -1,8 +1,9 @@
+import random
 import ./streets
 
 // Leaves a street alone for a while, and returns how many seconds the plumber then needs.
-fn seconds_to_finish(street: streets.Street, idle_ticks: Int) -> Int? {
-  var world = World(street), plumber = Plumber()
+fn seconds_to_finish(take world: World, idle_ticks: Int) -> Int? {
+  var plumber = Plumber()
   for _ in 0..idle_ticks { world.step() }
   for tick in 0..90 * 60 {
     if world.is_finished() { return tick / 60 }
@@ -13,7 +14,23 @@ fn seconds_to_finish(street: streets.Street, idle_ticks: Int) -> Int? {
   none
 }
 
-test "every street can be finished with just the lids and the aims" {
+test "every street can be finished with just the player's controls" {
   set_time_limit(120s)
-  expect seconds_to_finish(streets.all[each(0..7)], each(0, 400)) is some(seconds) and seconds > 10
+  expect seconds_to_finish(World(streets.all[each(0..7)]), each(0, 400)) is some(seconds)
+    and seconds > 10
+}
+
+// The first muddle has every valve at a quarter, and the others have them at random.
+fn muddled(street: Size, muddle: Int) -> World {
+  var world = World(streets.all[street]), dice = random.new(u64(muddle))
+  for hole in 0..world.street.holes.size {
+    world.fountains.turn(hole, if muddle == 0 { -3 } else { -dice.below(4) })
+  }
+
+  world
+}
+
+test "the plumber finishes every street, however its valves have been left" {
+  set_time_limit(5m)
+  expect seconds_to_finish(muddled(each(0..7), each(0..3)), each(0, 400)) is not none
 }
