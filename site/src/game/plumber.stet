@@ -14,7 +14,13 @@ import ./world { World }
 const longest_lead: F32 = 1.7
 
 // One toy's trip. `carrier` is the hole whose jet has it now.
-data Trip { toy: Size, roof: House, carrier: Size, has_risen: Bool = false }
+data Trip {
+  toy: Size,
+  roof: House,
+  carrier: Size,
+  has_risen: Bool = false,
+  has_landed: Bool = false,
+}
 
 pub type Plumber { trip: Trip? = none, ticks_worked: Int = 0 }
 
@@ -61,9 +67,15 @@ fn hole_under(world: World, toy: Size) -> Size? {
   world.street.holes.find(try gutter.drain_for(world.street, world.bodies[toy].at.x))
 }
 
-// Notices when the toy has fallen, risen, or reached the next jet.
+// Notices when the toy has landed, fallen, risen, or reached the next jet.
 fn Trip.follow(edit self, world: World) {
   body = world.bodies[@toy]
+
+  // A toy that's teetering on the edge is left to fall, since more water would only rock it back.
+  is_by_roof = body.at.y > @roof.height and abs(body.at.x - @roof.x) < @roof.width / 2 + body.reach
+  @has_landed =
+    (@has_landed and is_by_roof) or (@roof.has_on_top(body) and body.velocity.length() < 1)
+
   if body.at.y < body.reach + 0.5 {
     (@carrier, @has_risen) = (hole_under(world, @toy) else @carrier, false)
   } else if @next_hole(world.fountains) is some(next)
@@ -82,8 +94,7 @@ fn Trip.next_hole(self, fountains: Fountains) -> Size? {
 }
 
 fn Trip.has_arrived(self, body: Body) -> Bool {
-  is_landed = @roof.has_on_top(body) and body.velocity.length() < 1
-  is_landed
+  @has_landed
     or (body.at.y > @roof.height and abs(body.at.x - @roof.x) < @roof.width / 2 - body.reach * 0.6)
 }
 

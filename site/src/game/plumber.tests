@@ -34,3 +34,9 @@ test "the plumber finishes every street, however its valves have been left" {
   set_time_limit(5m)
   expect seconds_to_finish(muddled(each(0..7), each(0..3)), each(0, 400)) is not none
 }
+
+test "the plumber doesn't rock the car on the edge of its roof for ever" {
+  set_time_limit(120s)
+  (muddle, idle_ticks) = each((8, 296), (21, 777))
+  expect seconds_to_finish(muddled(5, muddle), idle_ticks) is not none
+}
