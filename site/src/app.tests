@@ -210,7 +210,7 @@ test "the plumber parks the car on the roof, and that sets no record" {
 test "the playground shows its toys, and one that's dropped in" {
   set_time_limit(5m)
   tab = open_game()
-  go_to(tab, "8. Playground")
+  go_to(tab, "9. Playground")
   expect hue_at(tab, -10.4, 1.2) == :yellow and hue_at(tab, 6.6, 1.2) == :green
 
   for key in ["3", "5"] { tab.press(key) }
@@ -486,7 +486,7 @@ test "a best time is shown beside the street where it was made, and no other" {
 
   // This leaves the focus on the menu's button, so all of the keys go by way of that.
   var rows = menu_rows(tab)
-  expect rows.size == 8 and not rows.any(row => row.contains("best"))
+  expect rows.size == 9 and not rows.any(row => row.contains("best"))
   for key in ["1", "3", "d", "d"] { tab.press(key) }
   for _ in 0..9 { tab.press("right") }
   wait(5s)
@@ -520,7 +520,8 @@ test "each time that has been saved is read back for its own street" {
     "5. Moving Day best 0:55",
     "6. No Parking best 1:06",
     "7. Lantern Square best 1:17",
-    "8. Playground",
+    "8. Rush Hour",
+    "9. Playground",
   ]
 }
 
@@ -567,4 +568,36 @@ test "a narrowed jet is drawn thinner" {
   tab.press("d")
   play_for(tab, 1s)
   expect wetness(tab, -0.4, 0.4, 1) < 5 and wetness(tab, 0, 0.4, 1) > 12
+}
+
+test "the plumber takes over narrowed valves and finishes, and leaves at a turn" {
+  set_time_limit(5m)
+  tab = open_game()
+  go_to(tab, "5. Moving Day")
+  expect valves_after(tab, ["q", "q", "q", "d", "d", "q", "q"]) == ["4.3", "8.6", "17.1"]
+  tab.click("Watch")
+  expect becomes_true(60s, () => tab.is_visible("All delivered!"))
+
+  tab.click("Start again")
+  tab.click("Watch")
+  wait(100ms)
+  expect tab.attribute("Watch", "aria-pressed") == "true"
+  tab.press("q")
+  wait(100ms)
+  expect tab.attribute("Watch", "aria-pressed") == "false"
+}
+
+test "the plumber shares Rush Hour's main between the ball and the car, and delivers both" {
+  set_time_limit(5m)
+  tab = open_game()
+  go_to(tab, "8. Rush Hour")
+  expect tab.texts(css(".parcels li")) == ["Car to deliver", "Beach ball to deliver"]
+  tab.click("Watch")
+  for time in [2s, 3s] {
+    wait(time)
+    expect tab.texts(css(".valve")) == ["6", "0", "24"]
+  }
+
+  expect becomes_true(60s, () => tab.is_visible("All delivered!"))
+  expect tab.texts(css(".parcels li")) == ["Car delivered", "Beach ball delivered"]
 }

@@ -53,7 +53,8 @@ pub fn Plumber.work(edit self, edit world: World) {
   if trip.has_arrived(body) {
     trip.set_down(edit world.fountains)
   } else {
-    trip.carry(body, edit world.fountains)
+    rider = trip.rider_hole(world)
+    trip.carry(body, rider, edit world.fountains)
   }
 }
 
@@ -98,7 +99,17 @@ fn Trip.has_arrived(self, body: Body) -> Bool {
     or (body.at.y > @roof.height and abs(body.at.x - @roof.x) < @roof.width / 2 - body.reach * 0.6)
 }
 
-fn Trip.carry(self, body: Body, edit fountains: Fountains) {
+// A toy that wants the main to itself can still spare a narrow jet for a light ball that's waiting,
+// if that's out of its way.
+fn Trip.rider_hole(self, world: World) -> Size? {
+  if holes_to_open(world.bodies[@toy].kind) > 1 { return none }
+  rider =
+    try world.toys.find_where(toy => holes_to_open(toy.errand.kind) == 3 and not toy.is_in_place)
+  hole = try hole_under(world, rider)
+  if hole == @carrier or @next_hole(world.fountains) == hole { none } else { hole }
+}
+
+fn Trip.carry(self, body: Body, rider_hole: Size?, edit fountains: Fountains) {
   next = @next_hole(fountains)
   goal = next.map(hole => fountains.jets[hole].x) else @roof.x
   var wanted: List<Size> = [@carrier]
@@ -109,6 +120,11 @@ fn Trip.carry(self, body: Body, edit fountains: Fountains) {
   // It takes a tall jet to reach a long way.
   is_far = abs(goal - fountains.jets[@carrier].x) > 6
   wanted.truncate(min(holes_to_open(body.kind), if is_far { 2 } else { 3 }))
+  if rider_hole is some(hole) {
+    wanted.push(hole)
+    set_valve(edit fountains, hole, 1)
+  }
+
   open_only(edit fountains, wanted)
 
   if not @has_risen { return }

@@ -16,7 +16,7 @@ fn seconds_to_finish(take world: World, idle_ticks: Int) -> Int? {
 
 test "every street can be finished with just the player's controls" {
   set_time_limit(120s)
-  expect seconds_to_finish(World(streets.all[each(0..7)]), each(0, 400)) is some(seconds)
+  expect seconds_to_finish(World(streets.all[each(0..8)]), each(0, 400)) is some(seconds)
     and seconds > 10
 }
 
@@ -32,7 +32,7 @@ fn muddled(street: Size, muddle: Int) -> World {
 
 test "the plumber finishes every street, however its valves have been left" {
   set_time_limit(5m)
-  expect seconds_to_finish(muddled(each(0..7), each(0..3)), each(0, 400)) is not none
+  expect seconds_to_finish(muddled(each(0..8), each(0..3)), each(0, 400)) is not none
 }
 
 test "the plumber doesn't rock the car on the edge of its roof for ever" {

@@ -82,8 +82,34 @@ test "the car rides high with a narrow jet waiting beside it" {
   }
 }
 
+test "in Rush Hour the plumber flies both toys at once, on unequal jets, and delivers them" {
+  var session = Session(7), together = 0, longest = 0
+  run_for(edit session, each(0, 3, 10))
+  session.obey(:toggle_plumber)
+  while not session.status().is_finished {
+    expect session.status().seconds < 45
+    session.step()
+    are_flying = session.world.bodies.all(body => body.at.y > 5)
+      and session.world.toys.all(toy => toy.drops_touching > 0)
+    is_shared = session.status().holes.map(hole => hole.mean_tenths) == [60, 0, 240]
+    together = if are_flying and is_shared { together + 1 } else { 0 }
+    longest = max(longest, together)
+  }
+
+  expect longest >= 3 * 60
+}
+
+test "Rush Hour's hint does put both toys in the air, higher than their roofs" {
+  var session = set_to(7, [1, 0, 4])
+  run_for(edit session, 4)
+  for _ in 0..10 * 60 {
+    session.step()
+    expect session.world.bodies.all(body => body.at.y > 5.5)
+  }
+}
+
 test "toys can be dropped only into the playground, which holds ten and is never finished" {
-  var street = Session(0), playground = Session(7)
+  var street = Session(0), playground = Session(8)
   street.obey(:drop_in(:car))
   expect street.world.bodies.size == 2
 

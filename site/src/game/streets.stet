@@ -89,6 +89,16 @@ pub const all: List<Street> = [
     errands: [send(:bowling_ball, 9, 1), send(:beach_ball, -3.7, 2), send(:duck, -9, 0)],
   },
   Street {
+    name: "Rush Hour",
+    hint: "Fly both at once: cover hole 2, then narrow the ball's valve with − to give the car more.",
+    hour: 8,
+    holes: [-6.6, -2.3, 2],
+    houses: [
+      gable(-16.4, 3.2, 7.4), flat(-11.9, 5.8, 4.4), flat(10.3, 9, 2.8), gable(16.4, 3.2, 6.2),
+    ],
+    errands: [send(:car, 2, 2), send(:beach_ball, -6.6, 1)],
+  },
+  Street {
     name: "Playground",
     hint: "There's nothing to deliver here. Drop in some toys, and see what you can juggle.",
     hour: 13,

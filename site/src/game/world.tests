@@ -188,7 +188,7 @@ test "a toy with a stray one against its side stays on its roof, and counts once
 }
 
 test "in every tick, 30 drops rise into the street, each from a hole whose share it is" {
-  var world = World(Street { ..streets.all[7], errands: [], covered: [] })
+  var world = World(Street { ..streets.all[8], errands: [], covered: [] })
   for hole, by in each([0, 0, 0, 0, 0, 0], [-3, 0, -1, -2, -3, 0]) {
     world.fountains.turn(hole, by)
   }
@@ -209,7 +209,7 @@ test "in every tick, 30 drops rise into the street, each from a hole whose share
 }
 
 test "each lid that goes on throws the water from an open hole higher" {
-  var world = World(Street { ..streets.all[7], errands: [], covered: [] }), last_top: F32 = 0
+  var world = World(Street { ..streets.all[8], errands: [], covered: [] }), last_top: F32 = 0
   for lid in 0..6 {
     run_for(edit world, 4)
     top = world.drops.filter(it => it.at.x > 9).map(it => it.at.y).max() else 0
@@ -222,7 +222,7 @@ test "each lid that goes on throws the water from an open hole higher" {
 test "a toy in the air gains the momentum that the street's water loses, and no more" {
   kind = each(Kind.all)
   errand = Errand { kind, x: 2.2, roof: none }
-  var world = World(Street { ..streets.all[7], errands: [errand], covered: [0, 1, 2, 4, 5] })
+  var world = World(Street { ..streets.all[8], errands: [errand], covered: [0, 1, 2, 4, 5] })
   var wet_ticks = 0, dry_ticks = 0
   for tick in 0..450 {
     if tick == 240 {
@@ -397,7 +397,7 @@ fn landings(street: Street, errand: Errand, throws: Int) -> List<World> {
 
 test "however a toy lands, it's not left waiting, and once it counts it stays just where it is" {
   set_time_limit(120s)
-  street = streets.all[each(0..7)]
+  street = streets.all[each(0..8)]
   var counted = landings(street, each(street.errands), 30).filter(world => world.is_finished())
   expect counted.size >= 20
   for edit world in counted {
@@ -409,7 +409,7 @@ test "however a toy lands, it's not left waiting, and once it counts it stays ju
 
 test "however a toy lands, once it counts it needs nothing but its own house" {
   set_time_limit(120s)
-  street = streets.all[each(0..7)]
+  street = streets.all[each(0..8)]
   errand = each(street.errands)
   house = street.houses[errand.roof else panic("the errand has a roof")]
   for world in landings(street, errand, 30).filter(world => world.is_finished()) {
