@@ -49,7 +49,7 @@ canvas:active { cursor: grabbing; }
   margin: 0; padding: 4px 12px; border-radius: 99px; background: #10244a99; color: white;
   font-size: 0.85rem; font-weight: 700; white-space: nowrap;
 }
-.parcels .parcel-splashed { background: #ffd23c; color: var(--ink); }
+.parcels .parcel-unlifted, .parcels .parcel-splashed { background: #ffd23c; color: var(--ink); }
 .parcels .parcel-settling { background: var(--paper); color: var(--ink); }
 .parcels .parcel-delivered { background: #23803f; }
 

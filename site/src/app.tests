@@ -601,3 +601,15 @@ test "the plumber shares Rush Hour's main between the ball and the car, and deli
   expect becomes_true(60s, () => tab.is_visible("All delivered!"))
   expect tab.texts(css(".parcels li")) == ["Car delivered", "Beach ball delivered"]
 }
+
+test "the car needs more water until it has most of the main" {
+  set_time_limit(5m)
+  tab = open_game()
+  go_to(tab, "6. No Parking")
+  expect tab.texts(css(".parcels li")) == ["Car to deliver"]
+  wait(3s)
+  expect tab.texts(css(".parcels li")) == ["Car needs more water"]
+  expect valves_after(tab, ["1", "d", "a", "q", "q", "q"]) == ["0", "24", "6"]
+  wait(5s)
+  expect tab.texts(css(".parcels li")) == ["Car to deliver"]
+}

@@ -48,6 +48,7 @@ pub data Parcel { kind: Kind, stage: Stage }
 
 pub table Stage | label: Str {
   waiting       | "to deliver"
+  unlifted      | "needs more water"
   stranded      | "is stuck, and will be put back"
   splashed      | "is being splashed"
   settling      | "is settling"
@@ -179,10 +180,10 @@ pub fn Session.status(self) -> Status {
   }
 }
 
-// A toy that's dry for a moment between two drops is still being splashed.
 fn stage_of(toy: Toy) -> Stage {
   if toy.delivery.is_done { return :delivered }
   if toy.stranded_ticks > 60 { return :stranded }
+  if toy.unlifted_ticks >= 2 * ticks_per_second { return :unlifted }
   if not toy.is_in_place { return :waiting }
-  if toy.dry_ticks < 30 { :splashed } else { :settling }
+  if toy.is_wet() { :splashed } else { :settling }
 }

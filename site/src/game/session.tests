@@ -108,6 +108,53 @@ test "Rush Hour's hint does put both toys in the air, higher than their roofs" {
   }
 }
 
+fn first_stage(session: Session) -> Stage { session.status().parcels[0].stage }
+
+test "a toy needs more water after two seconds in a jet, until it lifts or is out of the jet" {
+  var session = Session(5)
+  for _ in 0..119 { session.step() }
+  expect first_stage(session) == :waiting
+  for _ in 0..3 { session.step() }
+  expect first_stage(session) == :unlifted
+
+  var lifted = copy session
+  for hole in [0, 2] { lifted.obey(:move(:toggle(hole))) }
+  while lifted.world.bodies[0].at.y < 1.5 { lifted.step() }
+  expect first_stage(lifted) == :waiting
+
+  // The wait starts again once it's back in the jet.
+  for _ in 0..2 {
+    session.obey(:move(:toggle(1)))
+    for _ in 0..100 {
+      session.step()
+      expect first_stage(session) == :waiting
+    }
+  }
+
+  run_for(edit session, 1)
+  expect first_stage(session) == :unlifted
+}
+
+test "a ball that only hops in a narrow jet goes on needing more water, and one that rides doesn't" {
+  var session = set_to(0, [1, 4, 4])
+  run_for(edit session, 3)
+  for _ in 0..10 * 60 {
+    session.step()
+    expect session.status().parcels.map(parcel => parcel.stage) == [:waiting, :unlifted]
+  }
+}
+
+test "a toy on a lid doesn't need more water, even with another jet raining on it" {
+  var session = set_to(5, [4, 0, 4])
+  session.world.fountains.aim(0, 0.1)
+  for _ in 0..8 * 60 {
+    session.step()
+    expect first_stage(session) == :waiting
+  }
+
+  expect session.world.toys[0].is_wet()
+}
+
 test "toys can be dropped only into the playground, which holds ten and is never finished" {
   var street = Session(0), playground = Session(8)
   street.obey(:drop_in(:car))

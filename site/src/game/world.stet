@@ -16,12 +16,15 @@ import ../physics/kinds { Kind }
 // A toy that's been stuck somewhere for this long is put back on the road.
 const patience_ticks = 240
 
+// A jet that can't lift a toy may still make it hop this high.
+const highest_hop: F32 = 0.3
+
 const most_toys = 10
 
 // What a block of the scenery is part of.
 type Surface = road | end_wall | house(Size)
 
-// All that's known of a toy besides its body.
+// All that's known of a toy besides its body. `unlifted_ticks` is how long it has sat in a jet.
 pub data Toy {
   errand: Errand,
   delivery: Delivery = Delivery(),
@@ -30,6 +33,7 @@ pub data Toy {
   dry_ticks: Int = 0,
   ticks_delivered: Int = 0,
   stranded_ticks: Int = 0,
+  unlifted_ticks: Int = 0,
 }
 
 // `bodies[k]` is the body of `toys[k]`, and `surfaces[k]` says what `scenery[k]` is.
@@ -266,6 +270,7 @@ fn World.look_after(edit self, k: Size, drops_touching: Size, met: [Contact]) {
   @toys[k].drops_touching = drops_touching
   seen = @sighting(k, met)
   @toys[k].note(seen)
+  @toys[k].unlifted_ticks = if @sits_in_jet(k) { @toys[k].unlifted_ticks + 1 } else { 0 }
 
   is_on_road = met.any(contact => @stands_on(k, :road, contact))
   drain = if is_on_road { gutter.drain_for(@street, @bodies[k].at.x) } else { none }
@@ -281,6 +286,15 @@ fn Toy.note(edit self, seen: Sighting) {
   @ticks_delivered = if @delivery.is_done { @ticks_delivered + 1 } else { 0 }
   @is_in_place = seen.is_in_place
   @dry_ticks = if seen.drops_touching == 0 { @dry_ticks + 1 } else { 0 }
+}
+
+// A toy that's dry for a moment between two drops is still being splashed.
+pub fn Toy.is_wet(self) -> Bool { @dry_ticks < 30 }
+
+// Whether a toy is on the road in a jet, and not just under the spray from one.
+fn World.sits_in_jet(self, k: Size) -> Bool {
+  body = @bodies[k]
+  @toys[k].is_wet() and body.clearance() < highest_hop and @fountains.passes(body.at, body.reach)
 }
 
 // Whether a toy has stopped somewhere that it can't be delivered.

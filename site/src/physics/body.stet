@@ -47,6 +47,13 @@ pub fn Body.placed_blocks(self) -> List<Block> {
   })
 }
 
+// How far the body's lowest point is above the road.
+pub fn Body.clearance(self) -> F32 {
+  var lowest = @at.y
+  for part in @placed_blocks() { lowest = min(lowest, part.center.y - part.extent().y) }
+  lowest
+}
+
 pub fn Body.gap_to(self, point: Vec2) -> Gap {
   local = unrotate(point - @at, @facing)
   var nearest = Gap { distance: 1e9, normal: vec2(0, 1) }
