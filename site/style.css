@@ -17,19 +17,45 @@ canvas:active { cursor: grabbing; }
 .panel { background: var(--paper); border-radius: 16px; box-shadow: 0 3px 0 #d9c49a, 0 6px 18px #0a1a4040; }
 .notice { position: fixed; top: 40%; left: 50%; translate: -50%; padding: 1rem 1.5rem; }
 
-/* The buttons on the main are sized in step with the picture. */
-.valve, .sum { --size: clamp(34px, min(4.8vw, 7.8vh), 84px); position: fixed; }
-.valve {
-  display: grid; place-content: center; width: var(--size); height: var(--size); min-height: 0; padding: 0;
-  translate: -50% -50%; border: calc(var(--size) / 10) solid #e3ac48; border-radius: 50%;
-  background: var(--paper); color: var(--ink); box-shadow: 0 3px 8px #0008; cursor: pointer;
-  font-size: calc(var(--size) * 0.36); font-weight: 800; transition: scale 0.1s;
+/* The buttons on the main are sized in step with the picture, but stay big enough for a finger. */
+.valves {
+  --size: clamp(38px, min(4.8vw, 7.8vh), 84px); --turn: max(32px, var(--size) * 0.6);
+  --top: min(var(--main-level), 100% - var(--below) - 14px); --below: calc(var(--size) / 2);
 }
-.valve:hover { scale: 1.08; }
-.valve[aria-pressed="true"] { background: #c9352b; border-color: #7d211b; color: white; }
+.hole {
+  position: fixed; top: var(--top); translate: -50% calc(var(--below) - 100%); pointer-events: none;
+  box-sizing: border-box; max-width: calc(var(--turn) * 2 + var(--size) * 0.65); padding: 0 1px;
+  display: grid; grid-template: "less more" var(--turn) "valve valve" var(--size) / 1fr 1fr;
+  gap: 2px; justify-items: center;
+}
+.hole button {
+  display: grid; place-content: center; width: 100%; height: 100%; min-width: 0; min-height: 0; padding: 0;
+  color: var(--ink); box-shadow: 0 3px 8px #0008; cursor: pointer; pointer-events: auto;
+  touch-action: manipulation; font-weight: 800;
+}
+.hole .turn { max-width: calc(var(--turn) * 1.15); background: var(--paper); }
+.hole .turn svg { stroke-width: 3; }
+.hole .less { grid-area: less; justify-self: start; border-radius: 50% 4px 4px 50%; }
+.hole .more { grid-area: more; justify-self: end; border-radius: 4px 50% 50% 4px; }
+
+/* The ring has four quarters, and as many are lit as the valve is open. */
+.hole .valve {
+  --face: var(--paper);
+  grid-area: valve; max-width: var(--size); border: calc(var(--size) / 8) solid transparent; border-radius: 50%;
+  background:
+    linear-gradient(var(--face) 0 0) padding-box,
+    repeating-conic-gradient(from -4deg, var(--ink) 0 8deg, transparent 0 90deg) border-box,
+    conic-gradient(#ffb81f calc(var(--quarters) * 90deg), var(--ink) 0) border-box;
+  font-size: calc(var(--size) * 0.29); letter-spacing: -0.03em;
+}
+.hole .valve[aria-pressed="true"] { --face: #c9352b; color: white; }
+@media (hover: hover) { .hole button:hover { filter: brightness(1.12); } }
+/* A tip may lie over the next button, and mustn't take its clicks. */
+[role="tooltip"] { pointer-events: none; }
 .sum {
-  left: 50%; translate: -50% calc(var(--size) * 0.52); margin: 0; white-space: nowrap; pointer-events: none;
-  color: #f6dfbd; font-size: max(11px, calc(var(--size) * 0.21)); line-height: 1.3; font-weight: 600;
+  position: fixed; top: var(--top); left: 50%; translate: -50% var(--below); margin: 0; white-space: nowrap;
+  pointer-events: none; color: #f6dfbd; font-size: max(11px, calc(var(--size) * 0.21)); line-height: 1.3;
+  font-weight: 600;
 }
 
 .top-bar {
@@ -72,4 +98,12 @@ canvas:active { cursor: grabbing; }
   .top-bar, .parcels { justify-content: center; }
   .parcels { order: 1; flex-basis: 100%; }
   .hint { order: 2; }
+}
+
+/* An upright phone has its holes close together, and room to spare beneath them. */
+@media (max-width: 640px) and (orientation: portrait) {
+  .valves { --turn: 40px; --below: calc(var(--size) / 2 + var(--turn) * 2 + 12px); }
+  .hole { grid-template: "valve" var(--size) "more" var(--turn) "less" var(--turn) / 100%; gap: 4px; padding-bottom: 4px; }
+  .hole .more { justify-self: center; border-radius: 50% 50% 4px 4px; }
+  .hole .less { justify-self: center; border-radius: 4px 4px 50% 50%; }
 }

@@ -1,5 +1,7 @@
 import shading { direction, vec2 }
-import test_tabs { BrowserTab, becomes_true, css, open_blank_tab, open_tab, role, wait }
+import test_tabs {
+  BoundingBox, BrowserTab, becomes_true, css, open_blank_tab, open_tab, role, wait,
+}
 import ./art/framing
 import ./game/crowd
 
@@ -612,4 +614,121 @@ test "the car needs more water until it has most of the main" {
   expect valves_after(tab, ["1", "d", "a", "q", "q", "q"]) == ["0", "24", "6"]
   wait(5s)
   expect tab.texts(css(".parcels li")) == ["Car to deliver"]
+}
+
+fn click_each(tab: BrowserTab, buttons: [Str]) -> List<Text> {
+  for button in buttons { tab.click(button) }
+  valves_after(tab, [])
+}
+
+// What a screen reader is told of each valve.
+fn settings(tab: BrowserTab) -> List<Text> { tab.texts(css(".hole [aria-live]")) }
+
+test "a button narrows its own valve, and covers nothing" {
+  set_time_limit(5m)
+  tab = open_game()
+  go_to(tab, "2. Relay Road")
+  expect click_each(tab, ["Narrow hole 2", "Narrow hole 2"]) == ["6.7", "3.3", "6.7", "6.7", "6.6"]
+  expect tab.texts(css(".sum")) == ["6.7 + 3.3 + 6.7 + 6.7 + 6.6 = 30 drops a tick"]
+  expect tab.count(css(".valve[aria-pressed=true]")) == 0
+  expect settings(tab)[..2] == ["Valve 1 is fully open", "Valve 2 is half open"]
+  expect tab.attribute("Cover hole 2", "style") is some(ring) and ring.contains("--quarters: 2")
+}
+
+test "a covered valve can be turned, and keeps its setting until the street starts again" {
+  set_time_limit(5m)
+  tab = open_game()
+  expect click_each(tab, ["Narrow hole 1", "Narrow hole 1", "Cover hole 1"]) == ["0", "15", "15"]
+  expect click_each(tab, ["Widen hole 1"]) == ["0", "15", "15"]
+  expect settings(tab)[0] == "Valve 1 is three quarters open"
+  expect click_each(tab, ["Cover hole 1"]) == ["8.2", "10.9", "10.9"]
+  expect click_each(tab, ["Cover hole 2", "Cover hole 3"]) == ["30", "0", "0"]
+  expect click_each(tab, ["Cover hole 1"]) == ["8.2", "10.9", "10.9"]
+  expect valves_after(tab, ["r"]) == ["10", "10", "10"]
+  expect settings(tab) == List.filled_by(3, k => "Valve {k + 1} is fully open")
+}
+
+test "valves that are narrowed alike share the main evenly" {
+  set_time_limit(5m)
+  tab = open_game()
+  buttons = List.filled_by(6, k => "Narrow hole {k / 2 + 1}")
+  expect click_each(tab, buttons.map(it => it[..])) == ["10", "10", "10"]
+  expect settings(tab) == List.filled_by(3, k => "Valve {k + 1} is half open")
+}
+
+test "the dial's tip doesn't take a click that's meant for the button beneath it" {
+  set_time_limit(5m)
+  tab = open_game()
+  tab.hover("Cover hole 1")
+  wait(500ms)
+  expect tab.bounding_box(role(:tooltip)).overlaps(tab.bounding_box("Narrow hole 1"))
+  expect click_each(tab, ["Narrow hole 1"]) == ["8.2", "10.9", "10.9"]
+}
+
+fn open_phone(across: Int, down: Int) -> BrowserTab {
+  tab = open_blank_tab()
+  tab.add_gpu()
+  tab.add_touch_screen()
+  tab.resize(across, down)
+  tab.visit("/")
+  tab.set_frame_rate(10)
+  tab.set_gpu_drawing(false)
+  wait(200ms)
+  tab
+}
+
+fn pick(tab: BrowserTab, street: Str) {
+  tab.click("Street")
+  tab.click(role(:option, street))
+  wait(200ms)
+}
+
+// What's said of each valve, and then whether each has a lid.
+fn after_touching(tab: BrowserTab, button: Str) -> (List<Text>, List<Bool>) {
+  tab.tap(button)
+  wait(200ms)
+  lids = List.filled_by(6, k => tab.attribute("Cover hole {k + 1}", "aria-pressed") == "true")
+  (settings(tab), lids)
+}
+
+test "either way up, a finger works just the control that it's on, for all six holes" {
+  set_time_limit(5m)
+  (across, down) = each((390, 800), (800, 390))
+  tab = open_phone(across, down)
+  pick(tab, "9. Playground")
+  var said = settings(tab), lids: List<Bool> = [false, true, false, true, false, true]
+  for k in 0..6 {
+    said[k] = "Valve {k + 1} is three quarters open"
+    expect after_touching(tab, "Narrow hole {k + 1}") == (said, lids)
+    said[k] = "Valve {k + 1} is fully open"
+    expect after_touching(tab, "Widen hole {k + 1}") == (said, lids)
+    for _ in 0..2 {
+      lids[k] = not lids[k]
+      expect after_touching(tab, "Cover hole {k + 1}") == (said, lids)
+    }
+  }
+}
+
+fn is_inside(box: BoundingBox, across: Int, down: Int) -> Bool {
+  0 <= box.x <= F64(across) - box.width and 0 <= box.y <= F64(down) + 0.5 - box.height
+}
+
+// Bin Day's holes are the closest together.
+test "in any window, the controls are in sight, clear of each other, and big enough to touch" {
+  set_time_limit(5m)
+  tab = open_phone(390, 800)
+  for street in ["3. Bin Day", "9. Playground"] {
+    pick(tab, street)
+    for (across, down) in [
+      (390, 800), (800, 390), (360, 640), (740, 360), (768, 1024), (1280, 720),
+    ] {
+      tab.resize(across, down)
+      wait(200ms)
+      expect tab.bounding_boxes(css(".hole button")).all(box => min(box.width, box.height) > 27)
+      boxes = tab.bounding_boxes(css("button, .sum, .hint span"))
+      for k, box in boxes {
+        expect is_inside(box, across, down) and not boxes[..k].any(other => other.overlaps(box))
+      }
+    }
+  }
 }

@@ -1,30 +1,70 @@
-// A button on the main under each hole, which covers it and shows its share of the supply.
+// The controls on the main under each hole. The round one covers the hole, and shows its share of
+// the supply inside a ring that shows its valve's setting. The other two turn the valve.
+import icons { Icon }
 import shading { vec2 }
 import ../art/framing
 import ../art/ground { main_level }
+import ../game/session { Hole }
 import ../play
-import ../rules/water_main { supply }
+import ../rules/water_main { Setting, supply }
 
 pub view Valves() {
-  live shares = play.status.holes.map(hole => "{F64(hole.mean_tenths) / 10}")
+  live holes = play.status.holes
+  live places = @holes.map(hole => framing.to_window(play.aspect, vec2(hole.x, main_level)) * 100)
 
-  for k, hole in play.status.holes key k {
-    place = framing.to_window(play.aspect, vec2(hole.x, main_level)) * 100
-    <button
-      class="plain valve"
-      style.left="{place.x}%"
-      style.top="{place.y}%"
-      aria-label="Cover hole {k + 1}"
-      aria-pressed={not hole.is_open}
-      data-tip={if hole.is_open { "Cover this hole" } else { "Open this hole" }}
-      data-tip-keys="{k + 1}"
-      on.click={play.make(:toggle(k))}
-    >
-      {@shares.get(k) else ""}
-    </button>
-  }
+  // Each hole's controls keep within this width, so that they never meet their neighbors'.
+  live room = List.filled_by(@places.size - 1, k => @places[k + 1].x - @places[k].x).min() else 100
 
-  below = framing.to_window(play.aspect, vec2(0, main_level)).y * 100
+  <div class="valves" style.--main-level="{@places[0].y}%">
+    for k, hole in @holes key k {
+      <div class="hole" style.left="{@places.get(k)?.x else 0}%" style.width="{@room}%">
+        <Controls number={k} hole={hole}/>
+      </div>
+    }
+    <p class="sum">"{@holes.map(share_of).join(" + ")} = {supply} drops a tick"</p>
+  </div>
+}
 
-  <p class="sum" style.top="{below}%">"{@shares.join(" + ")} = {supply} drops a tick"</p>
+// The buttons stay enabled at a valve's ends, since even that turn takes over from the plumber.
+view Controls(number: Size, hole: Hole) {
+  <button
+    class="plain turn less"
+    aria-label="Narrow hole {number + 1}"
+    aria-describedby="setting-{number}"
+    on.click={play.make(:turn(number, -1))}
+  >
+    <Icon name={icons.minus}/>
+  </button>
+  <button
+    class="plain valve"
+    style.--quarters="{hole.setting}"
+    aria-label="Cover hole {number + 1}"
+    aria-describedby="setting-{number}"
+    aria-pressed={not hole.is_open}
+    data-tip={if hole.is_open { "Cover this hole" } else { "Open this hole" }}
+    data-tip-keys="{number + 1}"
+    on.click={play.make(:toggle(number))}
+  >
+    {share_of(hole)}
+  </button>
+  <button
+    class="plain turn more"
+    aria-label="Widen hole {number + 1}"
+    aria-describedby="setting-{number}"
+    on.click={play.make(:turn(number, 1))}
+  >
+    <Icon name={icons.plus}/>
+  </button>
+  <span id="setting-{number}" class="sr-only" aria-live="polite" aria-atomic="true">
+    "Valve {number + 1} is {in_words(hole.setting)} open"
+  </span>
+}
+
+fn share_of(hole: Hole) -> Text { "{F64(hole.mean_tenths) / 10}" }
+
+table in_words(setting: Setting) -> Str {
+  1    => "a quarter"
+  2    => "half"
+  3    => "three quarters"
+  else => "fully"
 }
