@@ -81,7 +81,17 @@ canvas:active { cursor: grabbing; }
 
 .hint { flex: 0 0 100%; margin: 0; text-align: center; text-wrap: balance; color: white; }
 .hint span { display: inline-block; padding: 4px 14px; border-radius: 14px; background: #10244ab0; }
-.toy-box { order: 3; flex-wrap: wrap; justify-content: center; margin: 0 auto; }
+.turn-phone {
+  display: none; order: 3; align-items: center; gap: 6px; margin: 0; padding: 4px 12px; border-radius: 14px;
+  background: #ffd23c; font-size: 0.78rem;
+}
+
+/* The toys stand at both ends of the street, well clear of the jets. */
+.toy-box {
+  position: absolute; top: 100%; inset-inline: -6px; margin-top: 8px; display: grid; gap: 7px;
+  grid-auto-flow: column; grid-template-rows: repeat(4, auto); justify-content: space-between;
+}
+.toy-box button { justify-content: start; gap: 3px; padding-inline: 6px 9px; border: 0; font-size: 0.78rem; }
 .finished {
   position: absolute; top: calc(100% + 12px); left: 50%; translate: -50%;
   width: max-content; max-width: 100%; padding: 14px 26px 18px; text-align: center;
@@ -100,8 +110,21 @@ canvas:active { cursor: grabbing; }
   .hint { order: 2; }
 }
 
+/* In a short window the playground's hint would hide a toy on the tallest jet, so it moves up between the panels. */
+@media (max-height: 500px) and (min-width: 760px) {
+  .top-bar:has(.toy-box) .parcels { display: none; }
+  .top-bar:has(.toy-box) .hint { flex: 1; }
+  .top-bar:has(.toy-box) .tools { order: 1; }
+}
+
+/* A tall window has no room beside the street, but plenty of sky above it. */
+@media (max-aspect-ratio: 3/4) {
+  .toy-box { display: flex; flex-wrap: wrap; justify-content: center; }
+}
+
 /* An upright phone has its holes close together, and room to spare beneath them. */
 @media (max-width: 640px) and (orientation: portrait) {
+  .turn-phone { display: flex; }
   .valves { --turn: 40px; --below: calc(var(--size) / 2 + var(--turn) * 2 + 12px); }
   .hole { grid-template: "valve" var(--size) "more" var(--turn) "less" var(--turn) / 100%; gap: 4px; padding-bottom: 4px; }
   .hole .more { justify-self: center; border-radius: 50% 50% 4px 4px; }

@@ -709,6 +709,10 @@ test "either way up, a finger works just the control that it's on, for all six h
   }
 }
 
+const windows = [
+  (390, 800), (800, 390), (360, 640), (667, 375), (768, 1024), (800, 500), (1024, 768), (1280, 720),
+]
+
 fn is_inside(box: BoundingBox, across: Int, down: Int) -> Bool {
   0 <= box.x <= F64(across) - box.width and 0 <= box.y <= F64(down) + 0.5 - box.height
 }
@@ -719,16 +723,42 @@ test "in any window, the controls are in sight, clear of each other, and big eno
   tab = open_phone(390, 800)
   for street in ["3. Bin Day", "9. Playground"] {
     pick(tab, street)
-    for (across, down) in [
-      (390, 800), (800, 390), (360, 640), (740, 360), (768, 1024), (1280, 720),
-    ] {
+    for (across, down) in windows {
       tab.resize(across, down)
       wait(200ms)
       expect tab.bounding_boxes(css(".hole button")).all(box => min(box.width, box.height) > 27)
-      boxes = tab.bounding_boxes(css("button, .sum, .hint span"))
+      boxes = tab.bounding_boxes(css("button, .sum, .hint span, .turn-phone"))
       for k, box in boxes {
         expect is_inside(box, across, down) and not boxes[..k].any(other => other.overlaps(box))
       }
     }
+  }
+}
+
+test "only an upright phone is asked to turn" {
+  set_time_limit(5m)
+  tab = open_phone(390, 800)
+  expect tab.is_visible("Turn your phone sideways for a bigger street.")
+  for (across, down) in [(800, 390), (568, 320), (768, 1024)] {
+    tab.resize(across, down)
+    expect not tab.is_visible("Turn your phone sideways for a bigger street.")
+  }
+}
+
+test "in any window, the toy box is clear of whatever an upright jet holds up" {
+  set_time_limit(5m)
+  tab = open_phone(390, 800)
+  pick(tab, "9. Playground")
+  for (across, down) in windows {
+    tab.resize(across, down)
+    wait(200ms)
+    size = vec2(F32(across), F32(down))
+
+    // This takes in a car on the tallest jet, at either of the outer holes.
+    from = framing.to_window(size.x / size.y, vec2(-13, 17)) * size
+    span = framing.to_window(size.x / size.y, vec2(13, 0)) * size - from
+    jets = BoundingBox { x: F64(from.x), y: F64(from.y), width: F64(span.x), height: F64(span.y) }
+    toys = tab.bounding_boxes(css(".toy-box button"))
+    expect toys.size == 8 and not toys.any(toy => toy.overlaps(jets))
   }
 }

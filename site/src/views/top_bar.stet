@@ -27,13 +27,16 @@ pub view TopBar(on.help, on.key: KeyEvent) {
         <span>{streets.all[play.status.street].hint}</span>
       }
     </p>
+    <p class="turn-phone">
+      <Icon name={icons.rotate_cw}/>"Turn your phone sideways for a bigger street."
+    </p>
     if streets.all[play.status.street].is_playground() { <ToyBox/> }
     if play.status.is_finished { <Finished/> }
   </header>
 }
 
 view Tools(on.help) {
-  <div class="panel group">
+  <div class="panel group tools">
     <button
       class="ghost"
       aria-pressed={play.status.is_watching}
@@ -118,9 +121,9 @@ view Finished() {
 }
 
 view ToyBox() {
-  <div class="panel group toy-box" role="group" aria-label="Drop in a toy">
+  <div class="toy-box" role="group" aria-label="Drop in a toy">
     for kind in Kind.all {
-      <button class="ghost small" on.click={play.give(:drop_in(kind))}>
+      <button class="panel small" on.click={play.give(:drop_in(kind))}>
         <Icon name={icons.plus}/>{kind.label}
       </button>
     }
