@@ -762,3 +762,11 @@ test "in any window, the toy box is clear of whatever an upright jet holds up" {
     expect toys.size == 8 and not toys.any(toy => toy.overlaps(jets))
   }
 }
+
+test "the first hint says to keep the water off, and the help covers the valves" {
+  set_time_limit(5m)
+  tab = open_game()
+  expect tab.has_text(css(".hint"), "keep the water off a toy that has landed.")
+  tab.click("How to play")
+  expect ["Turn a valve", "Narrow its valve", "Widen its valve"].all(words => tab.is_visible(words))
+}

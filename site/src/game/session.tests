@@ -82,6 +82,20 @@ test "the car rides high with a narrow jet waiting beside it" {
   }
 }
 
+test "the car can be passed to the narrow jet, as No Parking's hint says" {
+  var session = set_to(5, [0, 4, 1])
+  run_for(edit session, each(4, 5, 6))
+  session.world.fountains.aim(1, 0.3)
+  while session.world.bodies[0].at.x < 0 {
+    session.step()
+    expect session.world.bodies[0].at.y > 4
+  }
+
+  session.obey(:move(:toggle(1)))
+  run_for(edit session, 5)
+  expect session.world.bodies[0].at.y > 5 and (session.world.bodies[0].at.x - 1).abs() < 1.5
+}
+
 test "in Rush Hour the plumber flies both toys at once, on unequal jets, and delivers them" {
   var session = Session(7), together = 0, longest = 0
   run_for(edit session, each(0, 3, 10))

@@ -30,7 +30,8 @@ fn leave(kind: Kind, x: F32) -> Errand { Errand { kind, x, roof: none } }
 pub const all: List<Street> = [
   Street {
     name: "Puddle Lane",
-    hint: "Drag a jet sideways to carry its ball to the roof with its picture. Tap a jet to cover it.",
+    hint: "Drag a jet sideways to carry its ball to the roof with its picture. Tap a jet to cover "
+      + "it, and keep the water off a toy that has landed.",
     hour: 9,
     holes: [-5, 0, 5],
     houses: [
@@ -48,7 +49,7 @@ pub const all: List<Street> = [
   },
   Street {
     name: "Bin Day",
-    hint: "Bins are heavy, and they tumble. Leave just two holes open to lift one.",
+    hint: "Bins are heavy, and they tumble. Half of the water will lift one.",
     hour: 6.6,
     holes: [-6, -2, 2, 6],
     houses: [gable(-16, 4, 6.5), flat(-11, 6, 3), flat(11, 6, 4.4), gable(16, 4, 8.3)],
@@ -64,7 +65,7 @@ pub const all: List<Street> = [
   },
   Street {
     name: "Moving Day",
-    hint: "The bowling ball needs half of the water, and the piano wants it all.",
+    hint: "Give the bowling ball half of the water, and the piano most of it.",
     hour: 16,
     holes: [-4.5, 0, 4.5],
     houses: [
@@ -74,7 +75,7 @@ pub const all: List<Street> = [
   },
   Street {
     name: "No Parking",
-    hint: "A car needs the whole main. To pass it on, open one hole and cover the other.",
+    hint: "A car needs most of the main. Pass it to a narrowed jet, then cover the hole behind it.",
     hour: 17.3,
     holes: [-8, -3.5, 1],
     houses: [gable(-15.2, 5.6, 8.2), flat(8.3, 9, 2.8), gable(15.4, 5.2, 6.4)],
@@ -90,7 +91,8 @@ pub const all: List<Street> = [
   },
   Street {
     name: "Rush Hour",
-    hint: "Fly both at once: cover hole 2, then narrow the ball's valve with − to give the car more.",
+    hint: "Cover the middle hole, and narrow the ball's valve to a quarter with its − button. The "
+      + "car gets the rest, and both fly at once.",
     hour: 8,
     holes: [-6.6, -2.3, 2],
     houses: [

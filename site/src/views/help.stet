@@ -15,6 +15,11 @@ pub view Help(commands: [Command<Order>], on.close) {
         " to cover it, and the others get its water. Cover them all, and the lids blow off."
       </li>
       <li>
+        <b>"Turn a valve"</b>
+        " with − and + to share the water unevenly. Its ring shows how many quarters are open, and "
+        "its number is that jet's drops. Narrow one, and the others get more."
+      </li>
+      <li>
         <b>"Keep the water off"</b>
         " a toy once it has landed. It only counts when it rests there by itself."
       </li>
