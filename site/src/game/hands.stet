@@ -37,6 +37,19 @@ pub spec fn Hands.is_idle(self, move: Move) -> Bool {
 }
 
 pub fn Hands.make(edit self, move: Move, edit fountains: Fountains) {
+  // A turn works just the valve that it names, and no lid. No other move turns a valve.
+  spec turn = match move {
+    :turn(hole, by) => some((hole, by))
+    :turn_chosen(by) => some((old @chosen else 0, by))
+    else => none
+  }
+
+  claim turn is none or fountains.main.is_open == old fountains.main.is_open
+  claim every k, was in old fountains.main.settings {
+    fountains.main.settings.get(k)
+      == if turn is some((hole, by)) and hole == k { max(1, min(was + by, 4)) } else { was }
+  }
+
   match move {
     :press(id, at) => {
       hole = nearest_hole(fountains, at)

@@ -52,6 +52,7 @@ pub type World {
 pub fn World.new(street: Street) -> World {
   claim every toy in result.toys { toy.delivery.rested_ticks == 0 and not toy.delivery.is_done }
   claim identical(result.toys.map(toy => toy.errand), street.errands)
+  claim every setting in result.fountains.main.settings { setting == 4 }
 
   var scenery: List<Block> = [Block.box(0, -5, half_length * 4, 10, 0), end_wall(-1), end_wall(1)]
   var surfaces: List<Surface> = [:road, :end_wall, :end_wall]

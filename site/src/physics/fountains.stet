@@ -24,6 +24,7 @@ pub type Fountains { pub readonly main: Main, pub readonly jets: List<Jet>, pub 
 
 pub fn Fountains.new(holes: [F32]) -> Fountains {
   require 1 <= holes.size <= water_main.most_holes
+  claim every setting in result.main.settings { setting == 4 }
 
   main = Main(holes.size)
   Fountains { main, jets: holes.map(x => Jet { x }), head: F32(main.head()) / 1000 }

@@ -70,7 +70,14 @@ pub fn Main.outlets(self) -> List<Size> {
     outlet == if @is_open[k] { @settings[k] } else { 0 }
   }
 
-  List.filled_by(@is_open.size, k => if @is_open[k] { Size(@settings[k]) } else { 0 })
+  claim if every setting in @settings { setting == 4 } { result.sum() == 4 * @open_count() }
+
+  var outlets = List<Size>()
+  for hole, is_open in @is_open {
+    outlets.push(if is_open { @settings[hole] } else { 0 })
+  }
+
+  outlets
 }
 
 // How many drops leave each hole in this tick. Where the supply doesn't divide evenly, the holes
@@ -110,6 +117,10 @@ spec fn is_fair(share: Int, outlet: Int, total: Int) -> Bool {
 pub fn Main.mean_tenths(self) -> List<Int> {
   claim result.size == @is_open.size
   claim result.sum() == 300
+  claim every k, mean in result {
+    rounded_down = 300 * @outlets()[k] / @outlets().sum()
+    rounded_down <= mean <= rounded_down + 1
+  }
 
   outlets = @outlets()
   (total, whole) = (outlets.sum(), supply * 10)
@@ -123,9 +134,43 @@ pub fn Main.mean_tenths(self) -> List<Int> {
 // How high an upright jet rises, in millimeters. It falls by even steps from one whole number of
 // holes to the next.
 pub fn Main.head(self) -> Int {
+  claim result == match @outlets().sum() {
+    quarters if quarters <= 4 => 15_000
+    quarters if quarters <= 8 => 15_000 - (quarters - 4) * 750
+    quarters if quarters <= 12 => 12_000 - (quarters - 8) * 625
+    quarters if quarters <= 16 => 9500 - (quarters - 12) * 500
+    quarters if quarters <= 20 => 7500 - (quarters - 16) * 375
+    quarters => 6000 - (quarters - 20) * 300
+  }
+
   quarters = max(@outlets().sum(), fully_open)
   (below, above) = (heads[quarters / fully_open - 1], heads[quarters.ceil_div(fully_open) - 1])
   below + (above - below) * (quarters % fully_open) / fully_open
+}
+
+// Narrowing or covering an open hole gives every other open hole a larger part of the supply, and
+// raises the pressure unless that's at its highest.
+pub proof fn closing_strengthens_the_others(before: Main, hole: Size, other: Size) {
+  require hole < before.is_open.size and other < before.is_open.size and hole != other
+  require before.is_open[hole] and before.is_open[other]
+  claim is_stronger(covered(before, hole), before, other)
+  claim if before.settings[hole] > 1 { is_stronger(narrowed(before, hole), before, other) }
+}
+
+spec fn is_stronger(after: Main, before: Main, hole: Size) -> Bool {
+  (now, was) = (after.outlets(), before.outlets())
+  hole < now.size
+    and hole < was.size
+    and now[hole] * was.sum() > was[hole] * now.sum()
+    and (after.head() > before.head() or after.head() == before.head() == 15_000)
+}
+
+spec fn narrowed(before: Main, hole: Size) -> Main {
+  require hole < before.is_open.size
+
+  var after = before
+  after.turn(hole, -1)
+  after
 }
 
 // While the valves are fully open, covering a hole gives every other open hole more drops,
