@@ -91,8 +91,7 @@ pub const all: List<Street> = [
   },
   Street {
     name: "Rush Hour",
-    hint: "Cover the middle hole, and narrow the ball's valve to a quarter with its − button. The "
-      + "car gets the rest, and both fly at once.",
+    hint: "Cover the middle hole, and narrow the ball's valve to a quarter with −. Then both fly.",
     hour: 8,
     holes: [-6.6, -2.3, 2],
     houses: [
