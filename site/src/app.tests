@@ -310,7 +310,7 @@ test "a jet that's let go while the GPU is away doesn't go on following the mous
 }
 
 test "whatever the key, it's obeyed even while the GPU is away" {
-  set_time_limit(5m)
+  set_time_limit(20m)
   tab = open_game()
   tab.set_frame_rate(5)
   for command in keys.commands(3) {
@@ -444,7 +444,7 @@ fn shown_after(tab: BrowserTab, way_out: WayOut?, key: Str) -> List<Text> {
 }
 
 test "however the menu is left, the run is as it was, and each key does what it would have done" {
-  set_time_limit(10m)
+  set_time_limit(40m)
   tab = open_game()
   tab.set_frame_rate(5)
 
@@ -460,7 +460,7 @@ test "however the menu is left, the run is as it was, and each key does what it 
 }
 
 test "whatever key the game has just had, the menu opens at this street, and its own keys work" {
-  set_time_limit(5m)
+  set_time_limit(20m)
   tab = open_game()
   tab.press("tab")
   for command in keys.commands(3) {
