@@ -127,7 +127,16 @@ pub fn Main.mean_tenths(self) -> List<Int> {
   var tenths = outlets.map(outlet => whole * outlet / total)
   losers =
     List.filled_by(outlets.size, hole => hole).sorted_by(hole => -(whole * outlets[hole] % total))
-  for hole in losers[..whole - tenths.sum()] { tenths[hole] += 1 }
+  spec rounded_down = tenths
+  for done, hole in losers[..whole - tenths.sum()] {
+    invariant tenths.sum() == rounded_down.sum() + done
+    invariant every k, mean in tenths {
+      mean == rounded_down[k] + if losers[..done].has(k) { 1 } else { 0 }
+    }
+
+    tenths[hole] += 1
+  }
+
   tenths
 }
 
