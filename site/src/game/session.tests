@@ -281,9 +281,15 @@ fn fingerprint(name: Str) -> u32 {
     }
 
     session.step()
-    for at in session.world.drops.map(drop => drop.at) + session.world.bodies.map(body => body.at) {
-      print = (print *% 31 +% at.x.bits()) *% 31 +% at.y.bits()
-    }
+    print = with_places(print, session.world)
+  }
+
+  print
+}
+
+fn with_places(take print: u32, world: World) -> u32 {
+  for at in world.drops.map(drop => drop.at) + world.bodies.map(body => body.at) {
+    print = (print *% 31 +% at.x.bits()) *% 31 +% at.y.bits()
   }
 
   print
@@ -299,4 +305,46 @@ test fingerprint {
   "No Parking"     => 3362357339
   "Lantern Square" => 1331655926
   "Playground"     => 3618925844
+}
+
+// The same for 20 seconds of any orders that stay on one street and take no valve past a quarter.
+// The plumber has the last five.
+fn fingerprint_with_valves(street: Size) -> u32 {
+  var session = Session(street), dice = random.new(u64(street)), print: u32 = 0
+  for tick in 0..20 * 60 {
+    if tick < 15 * 60 and tick % 6 == 0 {
+      order = any_order(edit dice)
+      if is_recorded(session, order) { session.obey(order) }
+    }
+
+    if tick == 15 * 60 and street != 8 { session.obey(:toggle_plumber) }
+    session.step()
+    print = with_places(print, session.world)
+  }
+
+  print
+}
+
+// Whether an order leaves the run with the player, and narrows no valve past a quarter.
+fn is_recorded(session: Session, order: Order) -> Bool {
+  settings = session.world.fountains.main.settings
+  match order {
+    :open(_) | :restart | :toggle_plumber => false
+    :move(:turn(hole, -1)) => settings.get(hole) != 1
+    :move(:turn_chosen(-1)) => settings[session.hands.chosen else 0] != 1
+    else => true
+  }
+}
+
+// These numbers were taken from the game as it was before a valve could be shut.
+test fingerprint_with_valves {
+  0 => 1004170348
+  1 => 2337624074
+  2 => 410151819
+  3 => 314326066
+  4 => 2722705877
+  5 => 1203638132
+  6 => 1632744452
+  7 => 2358588661
+  8 => 2836984626
 }
