@@ -547,7 +547,7 @@ fn valves_after(tab: BrowserTab, presses: [Str]) -> List<Text> {
   tab.texts(css(".valve"))
 }
 
-test "Q narrows the first valve as far as a quarter, and E widens it again" {
+test "Q narrows the first valve until it's shut, and E widens it again" {
   set_time_limit(5m)
   tab = open_game()
   expect valves_after(tab, ["q"]) == ["8.2", "10.9", "10.9"]
@@ -555,8 +555,16 @@ test "Q narrows the first valve as far as a quarter, and E widens it again" {
   expect tab.texts(css(".clock")) == ["0:01"]
   expect valves_after(tab, ["q"]) == ["6", "12", "12"]
   expect valves_after(tab, ["q"]) == ["3.4", "13.3", "13.3"]
-  expect valves_after(tab, ["q"]) == ["3.4", "13.3", "13.3"]
-  expect valves_after(tab, ["e", "e", "e", "e"]) == ["10", "10", "10"]
+  for _ in 0..2 {
+    expect valves_after(tab, ["q"]) == ["0", "15", "15"] and settings(tab)[0] == "Valve 1 is shut"
+    expect tab.count(css(".valve[aria-pressed=true]")) == 0
+    expect tab.attribute("Cover hole 1", "style") is some(ring) and ring.contains("--quarters: 0")
+  }
+
+  expect valves_after(tab, ["e"]) == ["3.4", "13.3", "13.3"]
+  expect settings(tab)[0] == "Valve 1 is a quarter open"
+  expect valves_after(tab, ["e", "e", "e"]) == ["10", "10", "10"]
+  expect valves_after(tab, ["e"]) == ["10", "10", "10"]
 }
 
 test "a narrowed jet is drawn thinner" {
@@ -646,6 +654,48 @@ test "a covered valve can be turned, and keeps its setting until the street star
   expect click_each(tab, ["Cover hole 1"]) == ["8.2", "10.9", "10.9"]
   expect valves_after(tab, ["r"]) == ["10", "10", "10"]
   expect settings(tab) == List.filled_by(3, k => "Valve {k + 1} is fully open")
+}
+
+fn narrow(tab: BrowserTab, hole: Int, times: Int) -> List<Text> {
+  for _ in 0..times { tab.click("Narrow hole {hole}") }
+  valves_after(tab, [])
+}
+
+test "a button shuts its own valve, which then counts as nothing" {
+  set_time_limit(5m)
+  tab = open_game()
+  go_to(tab, "2. Relay Road")
+  _ = (narrow(tab, 2, 4), narrow(tab, 4, 2))
+  expect tab.texts(css(".sum")) == ["8.6 + 0 + 8.6 + 4.3 + 8.5 = 30 drops a tick"]
+}
+
+test "a shut valve stays shut when the lids blow off, until the street starts again" {
+  set_time_limit(5m)
+  tab = open_game()
+  _ = narrow(tab, 1, 4)
+  expect click_each(tab, ["Cover hole 1"]) == ["0", "15", "15"]
+  expect click_each(tab, ["Cover hole 2"]) == ["0", "0", "30"]
+  expect tab.count(css(".valve[aria-pressed=true]")) == 2
+  expect click_each(tab, ["Cover hole 3"]) == ["0", "15", "15"]
+  expect tab.count(css(".valve[aria-pressed=true]")) == 0 and settings(tab)[0] == "Valve 1 is shut"
+  expect valves_after(tab, ["r"]) == ["10", "10", "10"]
+}
+
+test "a valve can be shut under its lid, and is still shut once that's off" {
+  set_time_limit(5m)
+  tab = open_game()
+  tab.click("Cover hole 3")
+  expect narrow(tab, 3, 4) == ["15", "15", "0"]
+  expect click_each(tab, ["Cover hole 3"]) == ["15", "15", "0"]
+  expect click_each(tab, ["Widen hole 3"]) == ["13.4", "13.3", "3.3"]
+}
+
+test "the last jet's valve can't be shut" {
+  set_time_limit(5m)
+  tab = open_game()
+  _ = (narrow(tab, 1, 4), narrow(tab, 2, 4))
+  expect narrow(tab, 3, 4) == ["0", "0", "30"]
+  expect settings(tab) == ["Valve 1 is shut", "Valve 2 is shut", "Valve 3 is a quarter open"]
 }
 
 test "valves that are narrowed alike share the main evenly" {

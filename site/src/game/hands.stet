@@ -47,7 +47,11 @@ pub fn Hands.make(edit self, move: Move, edit fountains: Fountains) {
   claim turn is none or fountains.main.is_open == old fountains.main.is_open
   claim every k, was in old fountains.main.settings {
     fountains.main.settings.get(k)
-      == if turn is some((hole, by)) and hole == k { max(1, min(was + by, 4)) } else { was }
+      == if turn is some((hole, by)) and hole == k {
+        (old fountains.main).setting_after(k, by)
+      } else {
+        was
+      }
   }
 
   match move {

@@ -71,6 +71,17 @@ test "the jets settle at the height that the uncovered settings add up to" {
   expect settles_at(set_to(5, [0, 4, 1]), 14.25)
 }
 
+fn shut(edit session: Session, hole: Size) {
+  for _ in 0..4 { session.obey(:move(:turn(hole, -1))) }
+}
+
+test "a shut valve counts as nothing in the pressure" {
+  var puddle_lane = Session(0), relay_road = set_to(1, [4, 4, 4, 2, 4])
+  shut(edit puddle_lane, 0)
+  shut(edit relay_road, 1)
+  expect settles_at(puddle_lane, 12) and settles_at(relay_road, 8.5)
+}
+
 test "the car rides high with a narrow jet waiting beside it" {
   var session = Session(5)
   run_for(edit session, 3)
@@ -263,6 +274,7 @@ test "whatever the page sends, the session goes on, with its toys in the street"
     for _ in 0..dice.below(12) { session.step() }
     status = session.status()
     expect status.holes.sum(hole => hole.mean_tenths) == 300
+    expect status.holes.all(hole => (hole.mean_tenths > 0) == (hole.is_open and hole.setting > 0))
     expect session.world.bodies.all(body => body.at.x.abs() < 18 and 0 < body.at.y < 100)
     if status.is_watching and not status.is_finished { expect status.was_helped }
   }

@@ -189,11 +189,11 @@ test "a toy with a stray one against its side stays on its roof, and counts once
 
 test "in every tick, 30 drops rise into the street, each from a hole whose share it is" {
   var world = World(Street { ..streets.all[8], errands: [], covered: [] })
-  for hole, by in each([0, 0, 0, 0, 0, 0], [-3, 0, -1, -2, -3, 0]) {
+  for hole, by in each([0, 0, 0, 0, 0, 0], [-3, 0, -1, -2, -3, 0], [0, -4, -4, -1, -3, -4]) {
     world.fountains.turn(hole, by)
   }
 
-  // The sixth lid blows them all off.
+  // The lid on the last jet blows them all off.
   for lid in [1, 4, 0, 3, 5, 2, 3] {
     for _ in 0..150 {
       world.step()

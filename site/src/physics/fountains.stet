@@ -32,7 +32,7 @@ pub fn Fountains.new(holes: [F32]) -> Fountains {
 
 pub fn Fountains.toggle(edit self, hole: Size) {
   require hole < @jets.size
-  spec blows = old @main.is_open[hole] and old @main.open_count() == 1
+  spec blows = old @main.is_last_jet(hole)
   claim identical(@jets, old @jets)
   claim every k, was_open in old @main.is_open {
     @main.is_open[k] == (blows or if k == hole { not was_open } else { was_open })

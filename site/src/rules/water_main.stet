@@ -7,8 +7,9 @@ pub const most_holes = 6
 pub type HoleCount = Int where 1 <= it <= most_holes
 
 // How far a hole's valve is open, in quarters.
+pub const shut = 0
 pub const fully_open = 4
-pub type Setting = Int where 1 <= it <= fully_open
+pub type Setting = Int where shut <= it <= fully_open
 
 // How high an upright jet rises from one whole hole, from two and so on, in millimeters.
 const heads = [15_000, 12_000, 9500, 7500, 6000, 4800]
@@ -17,7 +18,7 @@ const heads = [15_000, 12_000, 9500, 7500, 6000, 4800]
 pub type Main { pub readonly is_open: List<Bool>, pub readonly settings: List<Setting> }
   claim @is_open.size <= most_holes and @settings.size == @is_open.size
   // The water always has a way out.
-  claim @is_open.count(open => open) >= 1
+  claim any k in 0..@is_open.size { @is_open[k] and @settings[k] > 0 }
   // A lid never turns a valve, even by blowing off.
   claim every method except [turn] { @settings == old @settings }
 
@@ -30,6 +31,22 @@ pub fn Main.new(holes: HoleCount) -> Main {
 
 pub fn Main.open_count(self) -> HoleCount { @is_open.count(open => open) }
 
+pub fn Main.has_jet(self, hole: Size) -> Bool {
+  require hole < @is_open.size
+  claim result == (@is_open[hole] and @settings[hole] > 0)
+
+  @is_open[hole] and @settings[hole] != shut
+}
+
+// Whether the whole supply leaves by this hole.
+pub fn Main.is_last_jet(self, hole: Size) -> Bool {
+  require hole < @is_open.size
+  claim result == every k in 0..@is_open.size { @has_jet(k) == (k == hole) }
+
+  outlets = @outlets()
+  outlets[hole] == outlets.sum()
+}
+
 pub fn Main.uncover(edit self, hole: Size) {
   require hole < @is_open.size
   claim @is_open.size == old @is_open.size
@@ -38,29 +55,39 @@ pub fn Main.uncover(edit self, hole: Size) {
   @is_open[hole] = true
 }
 
-// The supply can't be stopped, so covering the last open hole blows every lid off.
+// The supply can't be stopped, so covering the last jet blows every lid off.
 pub fn Main.cover(edit self, hole: Size) {
   require hole < @is_open.size
-  spec blows = old @is_open[hole] and old @open_count() == 1
+  spec blows = old @is_last_jet(hole)
   claim @is_open.size == old @is_open.size
   claim every k, was_open in old @is_open { @is_open[k] == (blows or (was_open and k != hole)) }
 
-  if @is_open[hole] and @open_count() == 1 {
+  if @is_last_jet(hole) {
     @is_open = List.filled(@is_open.size, true)
   } else {
     @is_open[hole] = false
   }
 }
 
-// Widens a valve by some quarters, or narrows it if that's negative. It stops at either end.
+// Widens a valve by some quarters, or narrows it if that's negative. It stops at either end. The
+// supply can't be stopped, so the last jet's valve narrows only to a quarter.
 pub fn Main.turn(edit self, hole: Size, by: Int) {
   require hole < @settings.size
   claim @is_open == old @is_open
   claim every k, was in old @settings {
-    @settings[k] == if k == hole { max(1, min(was + by, 4)) } else { was }
+    @settings[k] == if k == hole { (old self).setting_after(hole, by) } else { was }
   }
 
-  @settings[hole] = (@settings[hole] + by).clamp(1, fully_open)
+  narrowest = if @is_last_jet(hole) { 1 } else { shut }
+  @settings[hole] = (@settings[hole] + by).clamp(narrowest, fully_open)
+}
+
+// A turn can shut a valve whenever some other hole has a jet.
+pub spec fn Main.setting_after(self, hole: Size, by: Int) -> Int {
+  require hole < @settings.size
+
+  can_shut = any k in 0..@settings.size { k != hole and @is_open[k] and @settings[k] > 0 }
+  max(if can_shut { 0 } else { 1 }, min(@settings[hole] + by, 4))
 }
 
 // How many quarters of each hole the water can get through.
@@ -107,7 +134,7 @@ pub fn Main.shares(self, tick: Size) -> List<Size> {
   shares
 }
 
-// An open hole is less than one drop from its part of the supply, and a covered one gets nothing.
+// A jet is less than one drop from its part of the supply, and a covered or shut hole gets nothing.
 spec fn is_fair(share: Int, outlet: Int, total: Int) -> Bool {
   if outlet > 0 { (share - 1) * total < 30 * outlet < (share + 1) * total } else { share == 0 }
 }
@@ -157,13 +184,13 @@ pub fn Main.head(self) -> Int {
   below + (above - below) * (quarters % fully_open) / fully_open
 }
 
-// Narrowing or covering an open hole gives every other open hole a larger part of the supply, and
+// Narrowing, shutting or covering a jet gives every other jet a larger part of the supply, and
 // raises the pressure unless that's at its highest.
 pub proof fn closing_strengthens_the_others(before: Main, hole: Size, other: Size) {
   require hole < before.is_open.size and other < before.is_open.size and hole != other
-  require before.is_open[hole] and before.is_open[other]
+  require before.has_jet(hole) and before.has_jet(other)
   claim is_stronger(covered(before, hole), before, other)
-  claim if before.settings[hole] > 1 { is_stronger(narrowed(before, hole), before, other) }
+  claim is_stronger(narrowed(before, hole), before, other)
 }
 
 spec fn is_stronger(after: Main, before: Main, hole: Size) -> Bool {

@@ -69,7 +69,9 @@ fn drops_in(main: Main, first_tick: Int, ticks: Int) -> List<Int> {
 test "a valve stops at either end, and no lid turns it" {
   var main = Main(2)
   main.turn(1, 1)
-  for _ in 0..4 { main.turn(0, -1) }
+  for _ in 0..5 { main.turn(0, -1) }
+  expect main.settings == [0, 4] and main.shares(0) == [0, 30]
+  main.turn(0, 1)
   expect main.settings == [1, 4] and main.shares(0) == [6, 24]
   main.cover(0)
   main.turn(0, 1)
@@ -122,4 +124,51 @@ test "however the valves and lids are set, no hole is rounded up ahead of one th
       }
     }
   }
+}
+
+// The same as `main_with`, but 0 stands for a shut valve.
+fn main_set_to(settings: [Int]) -> Main {
+  var main = Main(settings.size)
+  for hole, setting in settings { main.turn(hole, setting - 4) }
+  main
+}
+
+test "in any 14 ticks in a row, a shut hole gives no drops, a half-open one 60 and the others 120" {
+  expect drops_in(main_set_to([4, 0, 4, 2, 4]), each(0..40), 14) == [120, 0, 120, 60, 120]
+}
+
+test "however the others are set, a shut valve counts for as little as a lid, with one or without" {
+  set_time_limit(120s)
+  for tick, way in all_ways(each(1..=most_holes)) {
+    var main = main_set_to(way)
+    lidded = main_with(way)
+    for hole in 0..way.size {
+      if way[hole] == 0 and (tick >> hole) % 2 == 1 { main.cover(hole) }
+    }
+
+    expect main.settings == way and main.head() == lidded.head()
+    expect main.shares(tick) == lidded.shares(tick) and main.mean_tenths() == lidded.mean_tenths()
+  }
+}
+
+test "covering the last jet blows every lid off, and leaves a shut valve shut" {
+  var main = main_set_to([0, 0, 4, 2])
+  for hole in [0, 2] { main.cover(hole) }
+  expect main.is_open == [false, true, false, true]
+  main.cover(3)
+  expect main.is_open == [true, true, true, true] and main.settings == [0, 0, 4, 2]
+  expect main.shares(0) == [0, 0, 20, 10]
+}
+
+test "the last jet's valve stops at a quarter, and moves no lid, until there's another jet" {
+  var main = each(main_set_to([0, 4, 0]), main_with([0, 4, 0]))
+  lids = copy main.is_open
+  main.turn(1, -4)
+  main.turn(1, -1)
+  expect main.settings[1] == 1 and main.is_open == lids and main.shares(0) == [0, 30, 0]
+
+  main.uncover(2)
+  main.turn(2, 1)
+  main.turn(1, -1)
+  expect main.settings[1] == 0 and main.shares(0) == [0, 0, 30]
 }

@@ -56,15 +56,16 @@ view Controls(number: Size, hole: Hole) {
     <Icon name={icons.plus}/>
   </button>
   <span id="setting-{number}" class="sr-only" aria-live="polite" aria-atomic="true">
-    "Valve {number + 1} is {in_words(hole.setting)} open"
+    "Valve {number + 1} is {in_words(hole.setting)}"
   </span>
 }
 
 fn share_of(hole: Hole) -> Text { "{F64(hole.mean_tenths) / 10}" }
 
 table in_words(setting: Setting) -> Str {
-  1    => "a quarter"
-  2    => "half"
-  3    => "three quarters"
-  else => "fully"
+  0    => "shut"
+  1    => "a quarter open"
+  2    => "half open"
+  3    => "three quarters open"
+  else => "fully open"
 }
