@@ -624,6 +624,19 @@ test "the car needs more water until it has most of the main" {
   expect tab.texts(css(".parcels li")) == ["Car to deliver"]
 }
 
+test "the car no longer needs more water once its valve is shut" {
+  set_time_limit(5m)
+  tab = open_game()
+  go_to(tab, "6. No Parking")
+  wait(3s)
+  expect tab.texts(css(".parcels li")) == ["Car needs more water"]
+  expect narrow(tab, 2, 4) == ["15", "0", "15"]
+  for time in [0s, 5s] {
+    wait(time)
+    expect tab.texts(css(".parcels li")) == ["Car to deliver"]
+  }
+}
+
 fn click_each(tab: BrowserTab, buttons: [Str]) -> List<Text> {
   for button in buttons { tab.click(button) }
   valves_after(tab, [])

@@ -76,10 +76,10 @@ pub fn Hands.make(edit self, move: Move, edit fountains: Fountains) {
   }
 }
 
-// A covered hole has no jet to see, so it's reached from straight above.
+// A covered or shut hole has no jet to see, so it's reached from straight above.
 fn distance_to_hole(fountains: Fountains, hole: Size, at: Vec2) -> F32 {
   jet = fountains.jets[hole]
-  if fountains.main.is_open[hole] and at.y > 0 { return jet.distance_to(at, fountains.speed()) }
+  if fountains.main.has_jet(hole) and at.y > 0 { return jet.distance_to(at, fountains.speed()) }
   abs(at.x - jet.x) + max(at.y - 1, 0) * 0.4
 }
 

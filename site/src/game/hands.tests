@@ -37,3 +37,18 @@ test "the keys turn the chosen jet's valve, or else the first, and a button turn
   expect after([:choose(1), :turn(2, -1), :turn_chosen(-1), :turn(5, -1)]).main.settings
     == [3, 4, 3]
 }
+
+test "a shut hole can be covered, opened and leaned, and its valve stays shut" {
+  tap: List<Move> = [:press(1, vec2(0, 1)), :release(1)]
+  shut: List<Move> = [:turn(1, -4)]
+  expect after(shut + tap).main.is_open == [true, false, true]
+  fountains = after(shut + tap + tap + [:lean(1)])
+  expect fountains.main.is_open == [true, true, true] and fountains.main.settings == [4, 0, 4]
+  expect aims(fountains) == ["0.00", "0.04", "0.00"]
+}
+
+test "a tap high over a shut hole finds no jet there" {
+  tap: List<Move> = [:press(1, vec2(0, 8)), :release(1)]
+  expect after([Move.turn(1, -3)][..] + tap).main.is_open == [true, false, true]
+  expect after([Move.turn(1, -4)][..] + tap).main.is_open == [true, true, true]
+}

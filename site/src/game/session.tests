@@ -169,8 +169,9 @@ test "a ball that only hops in a narrow jet goes on needing more water, and one 
   }
 }
 
-test "a toy on a lid doesn't need more water, even with another jet raining on it" {
-  var session = set_to(5, [4, 0, 4])
+test "a toy on a lid or a shut hole doesn't need more water, even with another jet raining on it" {
+  var session = Session(5)
+  if each(false, true) { shut(edit session, 1) } else { session.obey(:move(:toggle(1))) }
   session.world.fountains.aim(0, 0.1)
   for _ in 0..8 * 60 {
     session.step()
@@ -192,6 +193,18 @@ test "toys can be dropped only into the playground, which holds ten and is never
 
   playground.obey(:toggle_plumber)
   expect playground.status().street == 0 and playground.status().is_watching
+}
+
+test "the toy box drops nothing over a shut hole, whenever it's asked" {
+  var session = Session(8)
+  for hole in [0, 2] { shut(edit session, hole) }
+  expect session.status().holes.map(hole => hole.mean_tenths) == [0, 0, 0, 0, 300, 0]
+  for _ in 0..each(0..6) { session.step() }
+  for count in 5..=7 {
+    session.obey(:drop_in(:football))
+    expect session.world.bodies.size == count and session.world.bodies[count - 1].at.x == 6.6
+    run_for(edit session, 1)
+  }
 }
 
 test "the player is told why a toy on a roof doesn't count yet" {

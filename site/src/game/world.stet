@@ -76,11 +76,11 @@ fn World.add(edit self, errand: Errand, body: Body) {
   @toys.push(Toy { errand })
 }
 
-// Lets a toy fall over one of the open holes. If the street is full, its oldest toy goes.
+// Lets a toy fall over one of the jets. If the street is full, its oldest toy goes.
 pub fn World.drop_in(edit self, kind: Kind) {
   if @toys.size >= most_toys { _ = (@toys.remove(0), @bodies.remove(0)) }
   var hole = @tick % @street.holes.size
-  while not @fountains.main.is_open[hole] { hole = (hole + 1) % @street.holes.size }
+  while not @fountains.main.has_jet(hole) { hole = (hole + 1) % @street.holes.size }
 
   var body = Body { ..Body(kind, vec2(@street.holes[hole], 16)), spin: 1 }
   while not @has_room_for(body) { body.at.y += 1 }

@@ -76,10 +76,10 @@ pub fn Fountains.step(edit self, riders: [Vec2]) {
 
 pub fn Fountains.speed(self) -> F32 { sqrt(2 * gravity * @head) }
 
-// Whether any open hole's jet rises within some distance of a point.
+// Whether any jet rises within some distance of a point.
 pub fn Fountains.passes(self, point: Vec2, within: F32) -> Bool {
   for hole, jet in @jets {
-    if @main.is_open[hole] and jet.distance_to(point, @speed()) < within { return true }
+    if @main.has_jet(hole) and jet.distance_to(point, @speed()) < within { return true }
   }
 
   false
