@@ -597,6 +597,16 @@ test "the plumber takes over narrowed valves and finishes, and leaves at a turn"
   expect tab.attribute("Watch", "aria-pressed") == "false"
 }
 
+test "the plumber takes over shut valves and finishes" {
+  set_time_limit(5m)
+  tab = open_game()
+  go_to(tab, "5. Moving Day")
+  _ = narrow(tab, 1, 4)
+  expect narrow(tab, 2, 4) == ["0", "0", "30"]
+  tab.click("Watch")
+  expect becomes_true(60s, () => tab.is_visible("All delivered!"))
+}
+
 test "the plumber shares Rush Hour's main between the ball and the car, and delivers both" {
   set_time_limit(5m)
   tab = open_game()

@@ -40,3 +40,14 @@ test "the plumber doesn't rock the car on the edge of its roof for ever" {
   (muddle, idle_ticks) = each((8, 296), (21, 777))
   expect seconds_to_finish(muddled(5, muddle), idle_ticks) is not none
 }
+
+test "the plumber finishes every street that's been left with all but one valve shut" {
+  set_time_limit(5m)
+  var world = World(streets.all[each(0..8)])
+  last_jet = each(0..world.street.holes.size)
+  for hole in 0..world.street.holes.size {
+    if hole != last_jet { world.fountains.turn(hole, -4) }
+  }
+
+  expect seconds_to_finish(world, each(0, 400)) is not none
+}
