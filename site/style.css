@@ -48,6 +48,7 @@ canvas:active { cursor: grabbing; }
     conic-gradient(#ffb81f calc(var(--quarters) * 90deg), var(--ink) 0) border-box;
   font-size: calc(var(--size) * 0.29); letter-spacing: -0.03em;
 }
+.hole .valve.shut { --face: #b3c0cc; }
 .hole .valve[aria-pressed="true"] { --face: #c9352b; color: white; }
 @media (hover: hover) { .hole button:hover { filter: brightness(1.12); } }
 /* A tip may lie over the next button, and mustn't take its clicks. */

@@ -580,6 +580,20 @@ test "a narrowed jet is drawn thinner" {
   expect wetness(tab, -0.4, 0.4, 1) < 5 and wetness(tab, 0, 0.4, 1) > 12
 }
 
+test "a shut hole has a cap and no water, and has a lid only once it's covered" {
+  set_time_limit(5m)
+  tab = open_game()
+  expect narrow(tab, 2, 4) == ["15", "0", "15"]
+  play_for(tab, 1s)
+  expect hue_at(tab, 0, 0.1) == :white
+  expect wetness(tab, 0, 0.4, 1) < 5 and wetness(tab, 5, 0.4, 1) > 16
+  expect tab.count(css(".valve.shut")) == 1
+
+  tab.press("2")
+  play_for(tab, 100ms)
+  expect hue_at(tab, 0, 0.1) == :red
+}
+
 test "the plumber takes over narrowed valves and finishes, and leaves at a turn" {
   set_time_limit(5m)
   tab = open_game()

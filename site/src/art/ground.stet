@@ -22,7 +22,7 @@ const deep_water = srgb(0x1a86d6)
 const bubbles = srgb(0xa8ecff)
 
 // `flow` is 1 for a hole that has the whole supply, and `bore` for one whose valve is fully open.
-data Riser { x: F32, lean: F32, flow: F32, bore: F32 }
+data Riser { x: F32, lean: F32, flow: F32, bore: F32, has_lid: Bool }
 
 pub fn draw(edit pass: RenderPass, fountains: Fountains, light: Light) {
   pass.draw_quads(
@@ -46,6 +46,7 @@ fn risers(fountains: Fountains) -> List<Riser> {
     lean: fountains.jets[hole].lean,
     flow: F32(outlets[hole]) / F32(outlets.sum()),
     bore: fountains.bore(hole),
+    has_lid: not fountains.main.is_open[hole],
   })
 }
 
@@ -120,19 +121,23 @@ fn Riser.color_at(self, at: Vec2, light: Light) -> Rgba {
   paint.color
 }
 
-// An open hole has a nozzle that leans with its jet, and a covered one has a lid that rattles.
+// An open hole has a nozzle that leans with its jet, and is capped if its valve is shut. A covered
+// one has a lid that rattles.
 fn Riser.paint_hole(self, edit paint: Paint, p: Vec2, light: Light) {
   flat = p * vec2(1, 3.6)
   jagged = noise(flat * 3 + @x) * 0.35
   paint.fill(disc(flat, 0, 0, 1.05 + jagged), asphalt * 1.8)
   paint.fill(disc(flat, 0, 0, 0.8 + jagged), ink * 0.4)
-  if @flow > 0 {
+  if not @has_lid {
     up = heading(@lean)
     nozzle = vec2(p.cross(up), p.dot(up))
     paint.piece(
       max(box(nozzle, 0, -0.2, 0.4 + 0.85 * @bore, 0.8, 0.08), -0.2 - p.y),
       brass * (1 - nozzle.x * 0.6),
     )
+    if @bore == 0 {
+      paint.piece(box(nozzle, 0, 0.08, 1, 0.44, 0.16), steel * (1.4 - nozzle.x * 0.5))
+    }
   } else {
     lid = flat - vec2(0, abs(sin(light.seconds * 23 + @x)) * 0.08 + 0.25)
     paint.fill(disc(lid, 0, -0.4, 1.05), red * 0.35)

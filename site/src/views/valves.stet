@@ -6,7 +6,7 @@ import ../art/framing
 import ../art/ground { main_level }
 import ../game/session { Hole }
 import ../play
-import ../rules/water_main { Setting, supply }
+import ../rules/water_main { Setting, shut, supply }
 
 pub view Valves() {
   live holes = play.status.holes
@@ -37,6 +37,7 @@ view Controls(number: Size, hole: Hole) {
   </button>
   <button
     class="plain valve"
+    class.shut={hole.setting == shut}
     style.--quarters="{hole.setting}"
     aria-label="Cover hole {number + 1}"
     aria-describedby="setting-{number}"
