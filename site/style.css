@@ -118,15 +118,22 @@ canvas:active { cursor: grabbing; }
   .top-bar:has(.toy-box) .tools { order: 1; }
 }
 
+/* On a sideways phone the controls are taller than the soil is deep. To stay off the lids they go to the very
+   bottom, and the picture makes way for a strip of soil that's as deep as they still need. */
+@media (max-height: 500px) and (orientation: landscape) {
+  canvas { --strip: max(0px, 110px - 26vh); height: calc(100% - var(--strip)); box-shadow: 0 30vh #33201e; }
+  .valves { --top: calc(100% - var(--below) - 14px); }
+}
+
 /* A tall window has no room beside the street, but plenty of sky above it. */
 @media (max-aspect-ratio: 3/4) {
   .toy-box { display: flex; flex-wrap: wrap; justify-content: center; }
 }
 
-/* An upright phone has its holes close together, and room to spare beneath them. */
+/* An upright phone has its holes close together, and room beneath them. A small one has less. */
 @media (max-width: 640px) and (orientation: portrait) {
   .turn-phone { display: flex; }
-  .valves { --turn: 40px; --below: calc(var(--size) / 2 + var(--turn) * 2 + 12px); }
+  .valves { --turn: clamp(32px, 10vh - 32px, 40px); --below: calc(var(--size) / 2 + var(--turn) * 2 + 12px); }
   .hole { grid-template: "valve" var(--size) "more" var(--turn) "less" var(--turn) / 100%; gap: 4px; padding-bottom: 4px; }
   .hole .more { justify-self: center; border-radius: 50% 50% 4px 4px; }
   .hole .less { justify-self: center; border-radius: 4px 4px 50% 50%; }

@@ -1,4 +1,4 @@
-import shading { direction, vec2 }
+import shading { Vec2, direction, vec2 }
 import test_tabs {
   BoundingBox, BrowserTab, becomes_true, css, open_blank_tab, open_tab, role, wait,
 }
@@ -832,6 +832,32 @@ test "only an upright phone is asked to turn" {
   }
 }
 
+// Where a part of the street is in the window.
+fn box_around(tab: BrowserTab, top_left: Vec2, bottom_right: Vec2) -> BoundingBox {
+  canvas = tab.bounding_box(css("canvas"))
+  size = vec2(F32(canvas.width), F32(canvas.height))
+  from = framing.to_window(size.x / size.y, top_left) * size
+  span = framing.to_window(size.x / size.y, bottom_right) * size - from
+  BoundingBox { x: F64(from.x), y: F64(from.y), width: F64(span.x), height: F64(span.y) }
+}
+
+// A sideways phone has little height left once its browser has shown its own bars.
+const short_windows = [(568, 320), (844, 290), (740, 360), (915, 412), (932, 430), (640, 480)]
+
+test "in any window, no control hides any of a lid or a cap" {
+  set_time_limit(5m)
+  tab = open_phone(390, 800)
+  pick(tab, "9. Playground")
+  for (across, down) in windows[..] + short_windows {
+    tab.resize(across, down)
+    wait(200ms)
+    holes = box_around(tab, vec2(-12.1, 0.4), vec2(12.1, -0.35))
+    controls = tab.bounding_boxes(css(".hole button, .sum"))
+    expect controls.size == 19
+    expect controls.all(box => is_inside(box, across, down) and not box.overlaps(holes))
+  }
+}
+
 test "in any window, the toy box is clear of whatever an upright jet holds up" {
   set_time_limit(5m)
   tab = open_phone(390, 800)
@@ -839,12 +865,9 @@ test "in any window, the toy box is clear of whatever an upright jet holds up" {
   for (across, down) in windows {
     tab.resize(across, down)
     wait(200ms)
-    size = vec2(F32(across), F32(down))
 
     // This takes in a car on the tallest jet, at either of the outer holes.
-    from = framing.to_window(size.x / size.y, vec2(-13, 17)) * size
-    span = framing.to_window(size.x / size.y, vec2(13, 0)) * size - from
-    jets = BoundingBox { x: F64(from.x), y: F64(from.y), width: F64(span.x), height: F64(span.y) }
+    jets = box_around(tab, vec2(-13, 17), vec2(13, 0))
     toys = tab.bounding_boxes(css(".toy-box button"))
     expect toys.size == 8 and not toys.any(toy => toy.overlaps(jets))
   }
