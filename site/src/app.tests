@@ -879,4 +879,6 @@ test "the first hint says to keep the water off, and the help covers the valves"
   expect tab.has_text(css(".hint"), "keep the water off a toy that has landed.")
   tab.click("How to play")
   expect ["Turn a valve", "Narrow its valve", "Widen its valve"].all(words => tab.is_visible(words))
+  expect tab.has_text(css("dialog"), "Shut a valve by narrowing it past a quarter.")
+  expect tab.has_text(css("dialog"), "the last jet can't be shut.")
 }

@@ -12,12 +12,17 @@ pub view Help(commands: [Command<Order>], on.close) {
       <li><b>"Drag a jet"</b>" sideways to lean it. A toy follows, if you don't lean too far."</li>
       <li>
         <b>"Tap a jet"</b>
-        " to cover it, and the others get its water. Cover them all, and the lids blow off."
+        " to cover it, and the others get its water. Cover the last jet, and the lids blow off."
       </li>
       <li>
         <b>"Turn a valve"</b>
         " with − and + to share the water unevenly. Its ring shows how many quarters are open, and "
         "its number is that jet's drops. Narrow one, and the others get more."
+      </li>
+      <li>
+        <b>"Shut a valve"</b>
+        " by narrowing it past a quarter. It turns gray, and stays shut even if the lids blow off. "
+        "The water has to go somewhere, so the last jet can't be shut."
       </li>
       <li>
         <b>"Keep the water off"</b>
