@@ -89,6 +89,9 @@ pub fn Fountains.passes(self, point: Vec2, within: F32) -> Bool {
 pub fn Fountains.spout(self, tick: Size) -> List<Drop> {
   claim result.size == supply
 
+  // No drop leaves a hole that's covered or shut.
+  claim every k, drop in result { @is_from_a_jet(drop, tick * supply + k) }
+
   var drops = List<Drop>()
   shares = @main.shares(tick)
   for hole, share in shares {
@@ -97,6 +100,14 @@ pub fn Fountains.spout(self, tick: Size) -> List<Drop> {
   }
 
   drops
+}
+
+spec fn Fountains.is_from_a_jet(self, drop: Drop, serial: Int) -> Bool {
+  any hole, jet in @jets {
+    @main.is_open[hole]
+      and @main.settings[hole] > 0
+      and identical(drop, jet.drop(@speed(), @bore(hole), serial))
+  }
 }
 
 pub fn heading(lean: F32) -> Vec2 { vec2(sin(lean), cos(lean)) }

@@ -113,6 +113,9 @@ pub fn Main.shares(self, tick: Size) -> List<Size> {
   claim result.size == @is_open.size
   claim result.sum() == supply
   claim every k, share in result { is_fair(share, @outlets()[k], @outlets().sum()) }
+  claim every k, setting in @settings {
+    if setting == 0 { result[k] == 0 }
+  }
 
   outlets = @outlets()
   total = outlets.sum()
@@ -191,6 +194,9 @@ pub proof fn closing_strengthens_the_others(before: Main, hole: Size, other: Siz
   require before.has_jet(hole) and before.has_jet(other)
   claim is_stronger(covered(before, hole), before, other)
   claim is_stronger(narrowed(before, hole), before, other)
+
+  // There's another jet, so the valve does lose a quarter.
+  prove narrowed(before, hole).outlets().sum() == before.outlets().sum() - 1
 }
 
 spec fn is_stronger(after: Main, before: Main, hole: Size) -> Bool {
