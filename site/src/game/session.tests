@@ -373,3 +373,20 @@ test fingerprint_with_valves {
   7 => 2358588661
   8 => 2836984626
 }
+
+test "a duck that a jet holds against a wall isn't called stuck, and comes off it with no jump" {
+  set_time_limit(120s)
+  var session = Session(3), ticks_on_wall = 0
+  for _ in 0..each(480, 479, 660, 720) { session.step() }
+  for _ in 0..13 { session.obey(:move(:lean(-1))) }
+  for tick in 0..65 * 60 {
+    if tick == 60 * 60 { session.obey(:move(:straighten)) }
+    before = copy session.world.bodies[0].at
+    session.step()
+    at = session.world.bodies[0].at
+    expect first_stage(session) != :stranded and (at - before).length() < 0.5
+    if at.x < -10.5 and at.y > 2.5 { ticks_on_wall += 1 }
+  }
+
+  expect ticks_on_wall > 10 * 60 and session.world.bodies[0].at.x > -10
+}

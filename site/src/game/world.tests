@@ -445,3 +445,46 @@ test "a car that's parked on its wheels is delivered, even with its bumper on th
   for _ in 0..2 * 60 { step_dry(edit world) }
   expect world.is_finished()
 }
+
+// Lantern Square with only its duck, which has just landed by the books at this angle. The one jet
+// arches onto it.
+fn with_duck_by_the_books(angle: F32) -> World {
+  street = Street { ..streets.all[6], covered: [0, 2, 3] }
+  var world = with_only(street, street.errands[2], Body.on_road(:duck, 9))
+  world.fountains.aim(1, -0.2)
+  run_for(edit world, 5)
+  world.bodies[0] = Body { ..Body(:duck, vec2(-16.9, 5.7)), facing: direction(angle) }
+  world
+}
+
+test "a duck that spray pins against the books isn't stuck for as long as that lasts" {
+  var world = with_duck_by_the_books(each(1.5, 4, 5.5))
+  for _ in 0..10 * 60 {
+    world.step()
+    expect world.toys[0].is_in_place
+    expect not world.toys[0].is_wet() or world.toys[0].stranded_ticks == 0
+  }
+
+  expect world.toys[0].is_wet()
+  expect world.leans_on_wall(0, contacts.find(world.bodies, world.scenery))
+}
+
+test "a dry duck that needs the books to lean on is put back after four seconds" {
+  var wet = with_duck_by_the_books(4)
+  run_for(edit wet, 3)
+  var world = with_only(streets.all[6], streets.all[6].errands[2], wet.bodies[0])
+  for _ in 0..239 { step_dry(edit world) }
+  expect world.toys[0].is_in_place
+  step_dry(edit world)
+  expect world.bodies[0] == Body.on_road(:duck, -9)
+}
+
+test "a ball that lies still on the wrong roof is put back, even under spray" {
+  var world = with_duck_by_the_books(0)
+  world.toys[0].errand = streets.all[6].errands[0]
+  world.bodies[0] = standing_at(:bowling_ball, -17, 4.4)
+  for _ in 0..239 { world.step() }
+  expect world.bodies[0].at.y > 4.4 and world.toys[0].is_wet()
+  world.step()
+  expect world.bodies[0] == Body.on_road(:bowling_ball, 9)
+}
