@@ -132,6 +132,15 @@ pub fn World.step(edit self) {
     }
   }
 
+  // Nor is a wet toy taken away while there's nothing beneath it, or while it's on its own roof.
+  claim every solids.step(moved, _) returned met {
+    every k, toy in @toys {
+      if toy.drops_touching > 0 and (@is_on_own_roof(k, moved[k], met) or is_aloft(k, met)) {
+        identical(@bodies[k].at, moved[k].at)
+      }
+    }
+  }
+
   // Delivery: each toy is judged once, as the water and its contacts have left it.
   claim every solids.step(moved, _) returned met {
     moved.size == @toys.size
@@ -189,9 +198,12 @@ spec fn World.is_judged(self, k: Size, body: Body, met: [Contact], after: Toy) -
     and after.drops_touching == 0
     and leans_on_no_toy(k, met)
   rested = if rests_unaided { min(before.delivery.rested_ticks + 1, 90) } else { 0 }
-  may_be_stuck = not rests_unaided and not after.delivery.is_done
+  dry_ticks = if after.drops_touching == 0 { before.dry_ticks + 1 } else { 0 }
+  is_held_by_water = dry_ticks < 30 and (@is_on_own_roof(k, body, met) or is_aloft(k, met))
+  may_be_stuck = not rests_unaided and not after.delivery.is_done and not is_held_by_water
 
   identical(after.errand, before.errand)
+    and after.dry_ticks == dry_ticks
     and after.delivery.rested_ticks == rested
     and after.delivery.is_done == (rested == 90 or (before.delivery.is_done and is_in_place))
     and (after.stranded_ticks == 0
@@ -201,6 +213,20 @@ spec fn World.is_judged(self, k: Size, body: Body, met: [Contact], after: Toy) -
 spec fn World.is_over_roof(self, body: Body, roof: Size) -> Bool {
   house = @street.houses.get(roof) else return false
   abs(body.at.x - house.x) < house.width / 2 and 0 < body.at.y - house.height < body.reach + 1
+}
+
+// A toy that's perched on its roof's rim is on that roof too.
+spec fn World.is_on_own_roof(self, k: Size, body: Body, met: [Contact]) -> Bool {
+  roof = @toys.get(k)?.errand.roof else return false
+  @is_over_roof(body, roof) or @is_borne_by(k, roof, met)
+}
+
+// Whatever touches toy k is beside it or above it.
+spec fn is_aloft(k: Size, met: [Contact]) -> Bool {
+  every contact in met {
+    not (contact.body == k and contact.normal.y > 0.3)
+      and not (contact.partner == :body(k) and contact.normal.y < -0.3)
+  }
 }
 
 spec fn World.is_borne_by(self, k: Size, house: Size, met: [Contact]) -> Bool {

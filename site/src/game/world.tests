@@ -488,3 +488,22 @@ test "a ball that lies still on the wrong roof is put back, even under spray" {
   world.step()
   expect world.bodies[0] == Body.on_road(:bowling_ball, 9)
 }
+
+test "water spares no toy that's lying on the wrong roof, or on another toy" {
+  kind = each(Kind.all)
+  var world = World(Street { ..streets.all[5], errands: [], covered: [1, 2] })
+  if each(false, true) {
+    world.add(Errand { kind, x: 1, roof: 0 }, standing_at(kind, 8.3, 2.8))
+  } else {
+    world.add(Errand { kind, x: 1, roof: 1 }, standing_at(kind, 1, 1.9))
+    world.add(Errand { kind: :piano, x: 1, roof: none }, Body.on_road(:piano, 1))
+  }
+
+  while world.toys[0].stranded_ticks < 240 {
+    expect world.tick < 300
+    dampen(edit world, 1)
+    world.step()
+  }
+
+  expect world.toys[0].is_wet() and world.bodies[0] == Body.on_road(kind, world.bodies[0].at.x)
+}
