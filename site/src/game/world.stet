@@ -19,6 +19,9 @@ const patience_ticks = 240
 // A jet that can't lift a toy may still make it hop this high.
 const highest_hop: F32 = 0.3
 
+// A toy that's dry for a moment between two drops is still being splashed.
+const ticks_to_dry = 30
+
 const most_toys = 10
 
 // What a block of the scenery is part of.
@@ -30,7 +33,7 @@ pub data Toy {
   delivery: Delivery = Delivery(),
   drops_touching: Size = 0,
   is_in_place: Bool = false,
-  dry_ticks: Int = 0,
+  dry_ticks: Int = ticks_to_dry,
   ticks_delivered: Int = 0,
   stranded_ticks: Int = 0,
   unlifted_ticks: Int = 0,
@@ -315,8 +318,7 @@ fn Toy.note(edit self, seen: Sighting) {
   @dry_ticks = if seen.drops_touching == 0 { @dry_ticks + 1 } else { 0 }
 }
 
-// A toy that's dry for a moment between two drops is still being splashed.
-pub fn Toy.is_wet(self) -> Bool { @dry_ticks < 30 }
+pub fn Toy.is_wet(self) -> Bool { @dry_ticks < ticks_to_dry }
 
 // Whether a toy is on the road in a jet, and not just under the spray from one.
 fn World.sits_in_jet(self, k: Size) -> Bool {
@@ -327,9 +329,16 @@ fn World.sits_in_jet(self, k: Size) -> Bool {
 // Whether a toy has stopped somewhere that it can't be delivered.
 fn World.is_lodged(self, k: Size, seen: Sighting, met: [Contact]) -> Bool {
   if @toys[k].delivery.is_done or @bodies[k].velocity.length() > 0.5 { return false }
+  if @is_held_by_water(k, seen, met) { return false }
   if met.any(contact => contact.carries(k)) { return @bodies[k].top_speed() < 0.1 }
   is_settling = seen.is_in_place and seen.touches_roof and not @leans_on_wall(k, met)
   not is_settling and met.any(contact => contact.body == k and contact.partner is :scenery(_))
+}
+
+// Whether the player may free a toy just by moving the water.
+fn World.is_held_by_water(self, k: Size, seen: Sighting, met: [Contact]) -> Bool {
+  is_on_own_roof = seen.is_in_place or seen.touches_roof
+  @toys[k].is_wet() and (is_on_own_roof or not met.any(contact => contact.is_beneath(k)))
 }
 
 fn World.sighting(self, k: Size, met: [Contact]) -> Sighting {

@@ -458,15 +458,16 @@ fn with_duck_by_the_books(angle: F32) -> World {
 }
 
 test "a duck that spray pins against the books isn't stuck for as long as that lasts" {
-  var world = with_duck_by_the_books(each(1.5, 4, 5.5))
+  var world = with_duck_by_the_books(each(1.5, 4, 5.5)), ticks_pinned = 0
   for _ in 0..10 * 60 {
     world.step()
+    met = contacts.find(world.bodies, world.scenery)
+    if world.toys[0].is_wet() and world.leans_on_wall(0, met) { ticks_pinned += 1 }
     expect world.toys[0].is_in_place
     expect not world.toys[0].is_wet() or world.toys[0].stranded_ticks == 0
   }
 
-  expect world.toys[0].is_wet()
-  expect world.leans_on_wall(0, contacts.find(world.bodies, world.scenery))
+  expect ticks_pinned > 4 * 60
 }
 
 test "a dry duck that needs the books to lean on is put back after four seconds" {

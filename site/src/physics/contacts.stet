@@ -69,11 +69,13 @@ pub fn Contact.involves(self, body: Size) -> Bool { @body == body or @partner ==
 // Whether friction alone would keep the body from slipping off this place.
 pub fn Contact.is_level(self) -> Bool { @normal.y > 0.9 }
 
-// Whether this is a place where another toy is underneath the given one.
-pub fn Contact.carries(self, body: Size) -> Bool {
-  :body(other) = @partner else return false
-  (@body == body and @normal.y > 0.3) or (other == body and @normal.y < -0.3)
+// Whether this is a place where something is underneath the given toy.
+pub fn Contact.is_beneath(self, body: Size) -> Bool {
+  (@body == body and @normal.y > 0.3) or (@partner == :body(body) and @normal.y < -0.3)
 }
+
+// Whether this is a place where another toy is underneath the given one.
+pub fn Contact.carries(self, body: Size) -> Bool { @partner is :body(_) and @is_beneath(body) }
 
 // Whether another toy may be holding the given one up here. A toy can lean on one that's beside it,
 // so only one that lies on top is sure to be no help.
