@@ -882,3 +882,23 @@ test "the first hint says to keep the water off, and the help covers the valves"
   expect tab.has_text(css("dialog"), "Shut a valve by narrowing it past a quarter.")
   expect tab.has_text(css("dialog"), "the last jet can't be shut.")
 }
+
+test "the mouse leans a jet back by its falling water, or covers it there" {
+  set_time_limit(5m)
+  tab = open_game()
+  tab.resize(1280, 720)
+  expect valves_after(tab, ["1", "3", "d", "d"]) == ["0", "30", "0"]
+  hold(tab, "right", 4)
+  wait(7s)
+  tab.point_at(css("canvas"), 944, 354)
+  tab.pointer_down()
+  if each(false, true) {
+    tab.point_at(css("canvas"), 744, 354)
+    tab.pointer_up()
+    expect valves_after(tab, ["q"]) == ["0", "30", "0"]
+    expect settings(tab)[1..] == ["Valve 2 is three quarters open", "Valve 3 is fully open"]
+  } else {
+    tab.pointer_up()
+    expect valves_after(tab, []) == ["10", "10", "10"]
+  }
+}

@@ -1,5 +1,5 @@
 import random
-import shading { vec2 }
+import shading { Vec2, vec2 }
 
 fn run_for(edit session: Session, seconds: Int) {
   for _ in 0..seconds * 60 { session.step() }
@@ -389,4 +389,37 @@ test "a duck that a jet holds against a wall isn't called stuck, and comes off i
   }
 
   expect ticks_on_wall > 10 * 60 and session.world.bodies[0].at.x > -10
+}
+
+fn after(take session: Session, moves: [Move]) -> Session {
+  for move in moves { session.obey(:move(move)) }
+  session
+}
+
+fn tapped(session: Session, at: Vec2) -> Session { after(session, [:press(1, at), :release(1)]) }
+
+fn dragged(session: Session, from: Vec2, by: F32) -> Session {
+  after(session, [:press(1, from), :point(1, from + vec2(by, 0)), :release(1)])
+}
+
+fn shares(session: Session) -> List<Int> { session.status().holes.map(hole => hole.mean_tenths) }
+
+fn aims(session: Session) -> List<F32> { session.world.fountains.jets.map(jet => jet.aim) }
+
+test "a jet's falling water takes a drag or a tap, and the covered hole beneath it doesn't" {
+  var session = after(set_to(0, [0, 4, 0]), [:choose(1), :choose(1), :lean(5)])
+  run_for(edit session, 7)
+  water = vec2(10.3, 7)
+  leaned = dragged(session, water, -6.8)
+  expect aims(leaned)[1] < 0 and aims(leaned)[2] == 0
+  expect after(leaned, [:turn_chosen(-1)]).world.fountains.main.settings == [4, 3, 4]
+  expect shares(tapped(session, water)) == [100, 100, 100]
+}
+
+test "a tap on a lid opens it, even with another jet's water falling on it" {
+  var session = after(set_to(0, [4, 4, 0]), [:choose(1), :choose(1), :lean(3)])
+  run_for(edit session, 7)
+  lid = vec2(each(4.1, 5, 5.9), 0.1)
+  expect session.world.drops.any(drop => (drop.at - lid).length() < 0.5)
+  expect shares(tapped(session, lid)) == [100, 100, 100]
 }
