@@ -1,5 +1,6 @@
 import random
 import shading { Vec2, vec2 }
+import ../physics/drop { Drop, lifetime }
 
 fn run_for(edit session: Session, seconds: Int) {
   for _ in 0..seconds * 60 { session.step() }
@@ -422,4 +423,114 @@ test "a tap on a lid opens it, even with another jet's water falling on it" {
   lid = vec2(each(4.1, 5, 5.9), 0.1)
   expect session.world.drops.any(drop => (drop.at - lid).length() < 0.5)
   expect shares(tapped(session, lid)) == [100, 100, 100]
+}
+
+// A street whose holes have been worked at random, and whose last jet to be leaned may still be
+// swinging.
+fn worked_at_random(street: Size, seed: Int) -> Session {
+  var session = Session(street), dice = random.new(u64(seed * 10 + street))
+  for ticks in [240, dice.below(120)] {
+    for hole in 0..session.world.street.holes.size {
+      if ticks == 240 and dice.below(3) == 0 { session.obey(:move(:toggle(hole))) }
+      if ticks == 240 { session.obey(:move(:turn(hole, dice.below(9) - 4))) }
+      if dice.below(3) > 0 { session.world.fountains.aim(hole, F32(dice.float()) - 0.5) }
+    }
+
+    for _ in 0..ticks { session.step() }
+  }
+
+  session
+}
+
+// Whether a tap at this place covers or opens just this hole, and a drag leans and chooses just it.
+fn works_only(session: Session, at: Vec2, hole: Size) -> Bool {
+  leaned = dragged(session, at, if aims(session)[hole] > 0 { -2 } else { 2 })
+  moved = List.filled_by(aims(session).size, k => aims(leaned)[k] != aims(session)[k])
+  tapped(session, at).world.fountains == after(session, [:toggle(hole)]).world.fountains
+    and moved == List.filled_by(moved.size, k => k == hole)
+    and leaned.hands.chosen == hole
+    and leaned.world.fountains.main == session.world.fountains.main
+}
+
+// Follows a drop that has touched nothing back to its hole.
+fn source_of(drop: Drop, holes: [F32]) -> Size {
+  start = drop.at.x - drop.velocity.x * F32(lifetime - drop.ticks_left) / 60
+  holes.find_where(x => (x - start).abs() < 1) else panic("every drop comes from a hole")
+}
+
+test "a press anywhere on a jet's arc works just its hole, and so does one on a lid or a cap" {
+  set_time_limit(5m)
+  session = worked_at_random(each(0..streets.all.size), each(0..4))
+  holes = session.world.street.holes
+  for hole, x in holes {
+    for at in [vec2(x - 1, 0), vec2(x, 0.35), vec2(x + 1, 0)] {
+      expect works_only(session, at, hole)
+    }
+  }
+
+  arcs = session.world.drops.filter(drop => drop.phase == :jet)
+  var tried = 0
+  for k in 0..arcs.size by 23 {
+    (drop, hole) = (arcs[k], source_of(arcs[k], holes))
+
+    // Where two jets meet, rising water comes before falling, and otherwise either will do.
+    is_crossed = arcs.any(
+      it => (it.at - drop.at).length() < 0.5
+        and source_of(it, holes) != hole
+        and (it.velocity.y > 0 or drop.velocity.y <= 0)
+    )
+    is_by_a_lid = drop.at.y < 1 and holes.any(x => x != holes[hole] and (x - drop.at.x).abs() < 1.5)
+    if is_crossed or is_by_a_lid { continue }
+    expect works_only(session, drop.at + vec2(0.02, 0), hole)
+    tried += 1
+  }
+
+  expect tried > 20
+}
+
+test "the spray off a toy works its own jet, wherever that's out of reach of the other holes" {
+  var session = after(set_to(0, [0, 0, 4]), [:choose(1), :choose(-1), :lean(each(-2, 0, 2))])
+  run_for(edit session, 6)
+  spray = session.world.drops.filter(drop => drop.phase == :spray and drop.at.y > 7)
+  expect spray.size > 100
+  for k in 0..spray.size by 17 { expect works_only(session, spray[k].at, 2) }
+}
+
+test "spray takes no press from a lid or a jet that's within reach" {
+  var session = set_to(0, [4, 0, 4])
+  run_for(edit session, 6)
+  for (hole, x, top) in [(1, F32(0), F32(3)), (0, -5, 8), (2, 5, 8)] {
+    spray = session.world.drops.filter(drop => (drop.at.x - x).abs() < 1.3 and drop.at.y < top)
+    expect spray.any(drop => drop.phase == :spray)
+    for k in 0..spray.size by 5 { expect works_only(session, spray[k].at, hole) }
+  }
+}
+
+// Taps all over a street, wherever no drop is within a meter, and boils down which hole each tap
+// chooses and whether it moves a lid.
+fn fingerprint_of_dry_taps(street: Size) -> u32 {
+  session = worked_at_random(street, 0)
+  var print: u32 = 0
+  for k in 0..40 * 24 {
+    at = vec2(F32(k % 40) - 19.6, F32(k / 40) - 4.7)
+    if session.world.drops.any(drop => (drop.at - at).length() < 1) { continue }
+    next = tapped(session, at)
+    has_moved_a_lid = next.world.fountains.main != session.world.fountains.main
+    print = print *% 31 +% u32((next.hands.chosen else 6) * 2 + if has_moved_a_lid { 1 } else { 0 })
+  }
+
+  print
+}
+
+// These numbers were taken from the game as it was before falling water took a press.
+test fingerprint_of_dry_taps {
+  0 => 3177395383
+  1 => 3205910289
+  2 => 3253857015
+  3 => 1911945550
+  4 => 1600858766
+  5 => 4143706321
+  6 => 3251204700
+  7 => 3183281816
+  8 => 2083556739
 }
