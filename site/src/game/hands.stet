@@ -1,10 +1,20 @@
 // Turns what the player does with pointers and keys into changes at the holes.
 import shading { Vec2, abs }
+import ../physics/drop { Drop }
 import ../physics/fountains { Fountains }
 
-// A pointer that moves less than this has tapped, which it has to do within `tap_reach` of a jet.
+// A pointer that moves less than this has tapped, which it has to do on a jet's water, or within
+// `tap_reach` of its rising half.
 const tap_wobble: F32 = 0.4
 const tap_reach: F32 = 2.2
+
+// A press is on a drop that's this close. Falling water has gaps, so an arc reaches farther.
+const drop_reach: F32 = 0.4
+const arc_reach: F32 = 0.8
+
+// A lid or a cap, with a little to spare for a finger.
+const lid_half_width: F32 = 1.3
+const lid_top: F32 = 0.8
 
 const lean_per_key: F32 = 0.04
 
@@ -21,7 +31,7 @@ pub type Move =
   | lean(by: Int)
   | straighten
 
-data Grip { hole: Size, from: Vec2, first_aim: F32, is_drag: Bool = false }
+data Grip { hole: Size, from: Vec2, first_aim: F32, is_on_water: Bool, is_drag: Bool = false }
 
 // `chosen` is the hole that the keys lean, and whose valve they turn.
 pub type Hands { pub readonly chosen: Size? = none, grips: Map<Int, Grip> = Map() }
@@ -36,7 +46,7 @@ pub spec fn Hands.is_idle(self, move: Move) -> Bool {
   }
 }
 
-pub fn Hands.make(edit self, move: Move, edit fountains: Fountains) {
+pub fn Hands.make(edit self, move: Move, drops: [Drop], edit fountains: Fountains) {
   // A turn works just the valve that it names, and no lid. No other move turns a valve.
   spec turn = match move {
     :turn(hole, by) => some((hole, by))
@@ -56,8 +66,10 @@ pub fn Hands.make(edit self, move: Move, edit fountains: Fountains) {
 
   match move {
     :press(id, at) => {
-      hole = nearest_hole(fountains, at)
-      @grips[id] = Grip { hole, from: at, first_aim: fountains.jets[hole].aim }
+      water = drop_under(fountains, drops, at)
+      hole = water?.hole else nearest_hole(fountains, at)
+      first_aim = fountains.jets[hole].aim
+      @grips[id] = Grip { hole, from: at, first_aim, is_on_water: water is not none }
       @chosen = hole
     }
     :point(id, at) => if edit @grips.get(id) is some(grip) { grip.drag(at, edit fountains) }
@@ -74,6 +86,32 @@ pub fn Hands.make(edit self, move: Move, edit fountains: Fountains) {
     }
     :straighten => for hole in 0..fountains.jets.size { fountains.aim(hole, 0) }
   }
+}
+
+// The drop of a jet that a press is on. A lid or a cap comes before any water, and rising water
+// before falling. Spray flies everywhere, so it counts only out of every hole's reach.
+fn drop_under(fountains: Fountains, drops: [Drop], at: Vec2) -> Drop? {
+  if at.y < lid_top and fountains.jets.any(jet => abs(at.x - jet.x) < lid_half_width) {
+    return none
+  }
+
+  near =
+    drops.filter(drop => (drop.at - at).length() < arc_reach and fountains.main.has_jet(drop.hole))
+  touched = near.filter(drop => (drop.at - at).length() < drop_reach)
+
+  rising = touched.filter(drop => drop.phase == :jet and drop.velocity.y > 0)
+  if not rising.is_empty() {
+    return rising.min_by(drop => distance_to_hole(fountains, drop.hole, at))
+  }
+
+  arcs = near.filter(drop => drop.phase == :jet)
+  if not arcs.is_empty() { return arcs.min_by(drop => (drop.at - at).length()) }
+  if is_in_reach(fountains, nearest_hole(fountains, at), at) { return none }
+  touched.min_by(drop => (drop.at - at).length())
+}
+
+fn is_in_reach(fountains: Fountains, hole: Size, at: Vec2) -> Bool {
+  distance_to_hole(fountains, hole, at) < tap_reach
 }
 
 // A covered or shut hole has no jet to see, so it's reached from straight above.
@@ -103,7 +141,7 @@ fn Grip.drag(edit self, to: Vec2, edit fountains: Fountains) {
 }
 
 fn Grip.let_go(self, edit fountains: Fountains) {
-  if not @is_drag and distance_to_hole(fountains, @hole, @from) < tap_reach {
+  if not @is_drag and (@is_on_water or is_in_reach(fountains, @hole, @from)) {
     fountains.toggle(@hole)
   }
 }

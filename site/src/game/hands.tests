@@ -2,7 +2,7 @@ import shading { vec2 }
 
 fn after(moves: [Move]) -> Fountains {
   var fountains = Fountains([-5, 0, 5]), hands = Hands()
-  for move in moves { hands.make(move, edit fountains) }
+  for move in moves { hands.make(move, [], edit fountains) }
   fountains
 }
 

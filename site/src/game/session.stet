@@ -96,7 +96,7 @@ pub fn Session.obey(edit self, order: Order) {
     :move(move) => {
       is_follow_through = move is :point(_, _) | :release(_) | :cancel(_)
       if not is_follow_through { (@plumber, @has_started) = (none, true) }
-      @hands.make(move, edit @world.fountains)
+      @hands.make(move, @world.drops, edit @world.fountains)
     }
     :open(street) => if street != @street { self = Session(street) }
     :drop_in(kind) => if @world.street.is_playground() { @world.drop_in(kind) }

@@ -534,3 +534,12 @@ test fingerprint_of_dry_taps {
   7 => 3183281816
   8 => 2083556739
 }
+
+test "water that's still in the air takes no tap once its hole has no jet" {
+  var session = after(set_to(0, [4, 4, 0]), [:choose(1), :choose(1), :lean(3)])
+  run_for(edit session, 7)
+  water = vec2(4.5, 8)
+  expect works_only(session, water, 1)
+  session.obey(:move(each(:toggle(1), :turn(1, -4))))
+  expect tapped(session, water).world.fountains == session.world.fountains
+}

@@ -16,11 +16,12 @@ const splash_ticks = 26
 pub type Phase = jet | clinging | slipping | spray
 
 // `luck` is a random number from 0 to 1 that makes each drop splash in its own way, and `stream` is
-// the way that it was going when it struck the toy that it clings to.
+// the way that it was going when it struck the toy that it clings to. `hole` is where it came from.
 pub data Drop {
   at: Vec2,
   velocity: Vec2,
   luck: F32,
+  hole: Size = 0,
   phase: Phase = :jet,
   stream: Vec2 = Vec2.zero(),
   ticks_left: Int = lifetime,

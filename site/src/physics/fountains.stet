@@ -96,7 +96,7 @@ pub fn Fountains.spout(self, tick: Size) -> List<Drop> {
   shares = @main.shares(tick)
   for hole, share in shares {
     first = tick * supply + drops.size
-    drops.append(List.filled_by(share, k => @jets[hole].drop(@speed(), @bore(hole), first + k)))
+    drops.append(List.filled_by(share, k => @jets[hole].drop(hole, @speed(), @bore(hole), first + k)))
   }
 
   drops
@@ -106,20 +106,20 @@ spec fn Fountains.is_from_a_jet(self, drop: Drop, serial: Int) -> Bool {
   any hole, jet in @jets {
     @main.is_open[hole]
       and @main.settings[hole] > 0
-      and identical(drop, jet.drop(@speed(), @bore(hole), serial))
+      and identical(drop, jet.drop(hole, @speed(), @bore(hole), serial))
   }
 }
 
 pub fn heading(lean: F32) -> Vec2 { vec2(sin(lean), cos(lean)) }
 
 // Each drop starts a random part of a tick's flight down the hole, so that the jet has no gaps.
-fn Jet.drop(self, speed: F32, bore: F32, serial: Int) -> Drop {
+fn Jet.drop(self, hole: Size, speed: F32, bore: F32, serial: Int) -> Drop {
   seed = serial * 5
   across = (random(seed) - 0.5) * bore
   velocity = heading(@lean + across * 0.04 + (random(seed + 1) - 0.5) * 0.035) * speed
     * mix(0.97, 1.03, random(seed + 2))
   at = vec2(@x + across * hole_width, 0) - velocity * tick_seconds * random(seed + 3)
-  Drop { at, velocity, luck: random(seed + 4) }
+  Drop { at, velocity, luck: random(seed + 4), hole }
 }
 
 // Where the middle of the jet is, some seconds after it left the hole.
