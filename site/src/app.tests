@@ -902,3 +902,44 @@ test "the mouse leans a jet back by its falling water, or covers it there" {
     expect valves_after(tab, []) == ["10", "10", "10"]
   }
 }
+
+fn on_street(tab: BrowserTab, x: F32, y: F32) -> (F64, F64) {
+  place = box_around(tab, vec2(x, y), vec2(x, y))
+  (place.x, place.y)
+}
+
+fn touch_street(tab: BrowserTab, x: F32, y: F32, finger: Int) {
+  (across, down) = on_street(tab, x, y)
+  tab.finger_down(css("canvas"), across, down, finger: finger)
+}
+
+fn slide_on_street(tab: BrowserTab, x: F32, y: F32, finger: Int) {
+  (across, down) = on_street(tab, x, y)
+  tab.finger_move(css("canvas"), across, down, finger: finger)
+}
+
+fn touch(tab: BrowserTab, button: Str, finger: Int) {
+  box = tab.bounding_box(button)
+  tab.finger_down(button, box.width / 2, box.height / 2, finger: finger)
+}
+
+test "a second finger turns a valve while the first goes on leaning a jet, or turns another" {
+  set_time_limit(5m)
+  (across, down) = each((800, 390), (390, 800))
+  tab = open_phone(across, down)
+  wait(5s)
+  touch_street(tab, 5, 3, 1)
+  slide_on_street(tab, 5, 6, 1)
+  touch(tab, "Narrow hole 1", 2)
+  tab.finger_up(finger: 2)
+  expect valves_after(tab, []) == ["8.2", "10.9", "10.9"]
+  slide_on_street(tab, 10, 6, 1)
+  expect becomes_true(20s, () => tab.is_visible("Beach ball is being splashed"))
+  tab.finger_up(finger: 1)
+
+  tab.tap("Start again")
+  expect valves_after(tab, []) == ["10", "10", "10"]
+  for finger in 1..=2 { touch(tab, "Narrow hole {finger}", finger) }
+  for finger in 1..=2 { tab.finger_up(finger: finger) }
+  expect valves_after(tab, []) == ["9", "9", "12"]
+}
