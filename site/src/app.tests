@@ -943,3 +943,88 @@ test "a second finger turns a valve while the first goes on leaning a jet, or tu
   for finger in 1..=2 { tab.finger_up(finger: finger) }
   expect valves_after(tab, []) == ["9", "9", "12"]
 }
+
+// What another finger may be doing while one taps a valve.
+type Bystander = away | holding_a_jet | landing_meanwhile | lifting_meanwhile | on_a_dial
+
+fn tap_beside(tab: BrowserTab, button: Str, other: Bystander) {
+  if other is :holding_a_jet | :lifting_meanwhile { touch_street(tab, 15, 3, 2) }
+  if other == :holding_a_jet { slide_on_street(tab, 15, 6, 2) }
+  if other == :on_a_dial { touch(tab, "Cover hole 3", 2) }
+  touch(tab, button, 1)
+  if other == :landing_meanwhile { touch_street(tab, 15, 3, 2) }
+  if other == :lifting_meanwhile { tab.finger_up(finger: 2) }
+  if other == :on_a_dial { slide_on_street(tab, 15, 3, 2) }
+  tab.finger_up(finger: 1)
+  if other is not (:away | :lifting_meanwhile) { tab.finger_up(finger: 2) }
+}
+
+test "whatever another finger is doing, each tap on a valve's control counts just once" {
+  set_time_limit(5m)
+  (across, down) = each((800, 390), (390, 800))
+  tab = open_phone(across, down)
+  expect narrow(tab, 1, 1) == ["8.2", "10.9", "10.9"]
+  for other in Bystander.all {
+    for (button, shown) in [
+      ("Narrow hole 1", "6 12 12"),
+      ("Cover hole 2", "10 0 20"),
+      ("Widen hole 1", "12.9 0 17.1"),
+      ("Cover hole 2", "8.2 10.9 10.9"),
+    ] {
+      tap_beside(tab, button, other)
+      expect valves_after(tab, []).join(" ") == shown
+    }
+  }
+
+  for finger in 1..=2 { touch(tab, "Narrow hole 1", finger) }
+  for finger in 1..=2 { tab.finger_up(finger: finger) }
+  expect valves_after(tab, []) == ["3.4", "13.3", "13.3"]
+}
+
+test "a finger that slides off a valve's control, or is interrupted, does nothing" {
+  set_time_limit(5m)
+  tab = open_phone(800, 390)
+  before = narrow(tab, 1, 1)
+  for button in ["Narrow hole 1", "Cover hole 1", "Widen hole 1"] {
+    box = tab.bounding_box(button)
+    (x, y) = (box.width / 2, box.height / 2)
+    for path in [[(x + 36, y), (x + 37, y)], [(x, y - 36), (x, y - 90)], [(x - 60, y), (x, y)]] {
+      touch(tab, button, 1)
+      for (across, down) in path { tab.finger_move(button, across, down) }
+      tab.finger_up()
+      expect valves_after(tab, []) == before
+    }
+
+    touch(tab, button, 1)
+    tab.cancel_touch()
+    expect valves_after(tab, []) == before
+  }
+}
+
+test "a tap on a valve's control may wobble, even over its edge" {
+  set_time_limit(5m)
+  tab = open_phone(800, 390)
+  for (from, to, shown) in [(10.0, 22.0, "8.2"), (3.0, -3.0, "6")] {
+    tab.finger_down("Narrow hole 1", from, 16)
+    tab.finger_move("Narrow hole 1", to, 16)
+    tab.finger_up()
+    expect valves_after(tab, [])[0] == shown
+  }
+}
+
+test "after a finger, the keys and the mouse work a valve once, and a click can be dragged off" {
+  set_time_limit(5m)
+  tab = open_phone(800, 390)
+  tab.tap("Narrow hole 1")
+  tab.press_in("Narrow hole 1", "enter")
+  expect valves_after(tab, []) == ["6", "12", "12"]
+  expect valves_after(tab, ["space"]) == ["3.4", "13.3", "13.3"]
+
+  tab.tap("Widen hole 1")
+  tab.hover("Widen hole 1")
+  tab.pointer_down()
+  tab.point_at(css("canvas"), 400, 150)
+  tab.pointer_up()
+  expect valves_after(tab, []) == ["6", "12", "12"]
+  expect click_each(tab, ["Widen hole 1"]) == ["8.2", "10.9", "10.9"]
+}
