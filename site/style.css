@@ -31,7 +31,7 @@ canvas:active { cursor: grabbing; }
 .hole button {
   display: grid; place-content: center; width: 100%; height: 100%; min-width: 0; min-height: 0; padding: 0;
   color: var(--ink); box-shadow: 0 3px 8px #0008; cursor: pointer; pointer-events: auto;
-  touch-action: manipulation; font-weight: 800;
+  touch-action: none; font-weight: 800;
 }
 .hole .turn { max-width: calc(var(--turn) * 1.15); background: var(--paper); }
 .hole .turn svg { stroke-width: 3; }

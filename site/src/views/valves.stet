@@ -7,6 +7,7 @@ import ../art/ground { main_level }
 import ../game/session { Hole }
 import ../play
 import ../rules/water_main { Setting, shut, supply }
+import ./tap_button { TapButton }
 
 pub view Valves() {
   live holes = play.status.holes
@@ -27,15 +28,15 @@ pub view Valves() {
 
 // The buttons stay enabled at a valve's ends, since even that turn takes over from the plumber.
 view Controls(number: Size, hole: Hole) {
-  <button
+  <TapButton
     class="plain turn less"
     aria-label="Narrow hole {number + 1}"
     aria-describedby="setting-{number}"
-    on.click={play.make(:turn(number, -1))}
+    on.tap={play.make(:turn(number, -1))}
   >
     <Icon name={icons.minus}/>
-  </button>
-  <button
+  </TapButton>
+  <TapButton
     class="plain valve"
     class.shut={hole.setting == shut}
     style.--quarters="{hole.setting}"
@@ -44,18 +45,18 @@ view Controls(number: Size, hole: Hole) {
     aria-pressed={not hole.is_open}
     data-tip={if hole.is_open { "Cover this hole" } else { "Open this hole" }}
     data-tip-keys="{number + 1}"
-    on.click={play.make(:toggle(number))}
+    on.tap={play.make(:toggle(number))}
   >
     {share_of(hole)}
-  </button>
-  <button
+  </TapButton>
+  <TapButton
     class="plain turn more"
     aria-label="Widen hole {number + 1}"
     aria-describedby="setting-{number}"
-    on.click={play.make(:turn(number, 1))}
+    on.tap={play.make(:turn(number, 1))}
   >
     <Icon name={icons.plus}/>
-  </button>
+  </TapButton>
   <span id="setting-{number}" class="sr-only" aria-live="polite" aria-atomic="true">
     "Valve {number + 1} is {in_words(hole.setting)}"
   </span>
