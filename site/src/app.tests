@@ -3,6 +3,7 @@ import test_tabs {
   BoundingBox, BrowserTab, becomes_true, css, open_blank_tab, open_tab, role, wait,
 }
 import ./art/framing
+import ./art/signs { sign_height }
 import ./game/crowd
 
 with test_tabs
@@ -1027,4 +1028,56 @@ test "after a finger, the keys and the mouse work a valve once, and a click can 
   tab.pointer_up()
   expect valves_after(tab, []) == ["6", "12", "12"]
   expect click_each(tab, ["Widen hole 1"]) == ["8.2", "10.9", "10.9"]
+}
+
+// A phone that's given enough frames for the street to keep up with the clock.
+fn open_street(across: Int, down: Int, street: Size) -> BrowserTab {
+  tab = open_phone(across, down)
+  tab.set_frame_rate(15)
+  pick(tab, "{street + 1}. {streets.all[street].name}")
+  tab
+}
+
+// Everything that lies over the picture.
+const overlays = "button, .clock, .parcels li, .hint span, .sum, .turn-phone"
+
+fn roof_signs(tab: BrowserTab, street: Size) -> List<BoundingBox> {
+  streets.all[street].errands.filter_map(errand => {
+    house = streets.all[street].houses[try errand.roof]
+    middle = vec2(house.x, house.height + sign_height)
+    some(box_around(tab, middle + vec2(-1.2, 1.2), middle + vec2(1.2, -1.2)))
+  })
+}
+
+fn are_clear(some_boxes: [BoundingBox], others: [BoundingBox]) -> Bool {
+  not some_boxes.any(box => others.any(other => other.overlaps(box)))
+}
+
+test "on a sideways phone, the duck and the signs are in sight, and a tap under it covers its jet" {
+  set_time_limit(5m)
+  tab = open_street(667, 375, 6)
+  for hole in [3, 4] { tab.tap("Cover hole {hole}") }
+  wait(8.2s)
+  duck = box_around(tab, vec2(-10.5, 11.5), vec2(-7.5, 8.5))
+  expect are_clear(tab.bounding_boxes(css("{overlays}, .panel")), roof_signs(tab, 6) + [duck])
+
+  tab.finger_down(css("canvas"), 199, 140)
+  tab.finger_up()
+  expect valves_after(tab, []) == ["0", "30", "0", "0"] and tab.texts(css(".clock")) == ["0:08"]
+  wait(1s)
+  expect tab.texts(css(".clock")) == ["0:09"]
+}
+
+test "on a sideways phone, Start again stays where it is while the plumber's news changes" {
+  set_time_limit(10m)
+  tab = open_street(800, 390, each(4, 6))
+  place = tab.bounding_box("Start again")
+  tab.tap("Watch")
+  for _ in 0..200 {
+    wait(500ms)
+    expect tab.bounding_box("Start again") == place
+    if tab.is_visible("All delivered!") { break }
+  }
+
+  expect tab.is_visible("All delivered!")
 }
