@@ -1081,3 +1081,53 @@ test "on a sideways phone, Start again stays where it is while the plumber's new
 
   expect tab.is_visible("All delivered!")
 }
+
+// The corners of the range of sideways phones, some common ones, and those whose street just fits.
+const sideways_phones = [
+  (568, 320), (568, 370), (568, 430), (640, 320), (640, 400), (667, 375), (690, 430), (740, 360),
+  (800, 390), (844, 290), (932, 320), (932, 430),
+]
+
+// How much taller the news could get, which is by taking a row for each toy.
+fn growth_of_news(tab: BrowserTab) -> F64 {
+  if tab.count(css(".parcels li")) == 0 { return 0 }
+  rows = tab.bounding_boxes(css(".parcels li"))
+  rows.sum(row => row.height + 2) - tab.bounding_box(css(".parcels")).height
+}
+
+fn are_apart_and_inside(boxes: [BoundingBox], across: Int, down: Int) -> Bool {
+  for k, box in boxes {
+    if not (is_inside(box, across, down) and are_clear([box], boxes[..k])) { return false }
+  }
+
+  true
+}
+
+test "whatever the street and the news, a sideways phone's jets, signs and controls are clear" {
+  set_time_limit(20m)
+  tab = open_phone(800, 390)
+  var first_places = List<BoundingBox>()
+  for number, street in streets.all {
+    pick(tab, "{number + 1}. {street.name}")
+    for k, (across, down) in sideways_phones {
+      tab.resize(across, down)
+      wait(100ms)
+      boxes = tab.bounding_boxes(css(overlays))
+      expect are_apart_and_inside(boxes, across, down)
+
+      // This takes in a car on any street's outer jets, all the way up the window.
+      jets = box_around(tab, vec2(-13, 30), vec2(13, 0))
+      expect are_clear(tab.bounding_boxes(css(".top-bar .panel")), [jets])
+
+      // Other news may take up any of the width that's kept for it, and push the hint down.
+      news = tab.bounding_box(css(".hint"))
+      most_news = BoundingBox { ..news, y: 0, height: news.y + news.height + growth_of_news(tab) }
+      expect are_clear(boxes + [most_news], roof_signs(tab, number))
+      expect are_clear(tab.bounding_boxes(css("button, .clock")), [most_news])
+
+      // Each street has other news, and none of it moves the panel.
+      if number == 0 { first_places.push(tab.bounding_box(css(".tools"))) }
+      expect tab.bounding_box(css(".tools")) == first_places[k]
+    }
+  }
+}
