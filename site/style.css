@@ -111,18 +111,39 @@ canvas:active { cursor: grabbing; }
   .hint { order: 2; }
 }
 
-/* In a short window the playground's hint would hide a toy on the tallest jet, so it moves up between the panels. */
-@media (max-height: 500px) and (min-width: 760px) {
-  .top-bar:has(.toy-box) .parcels { display: none; }
-  .top-bar:has(.toy-box) .hint { flex: 1; }
-  .top-bar:has(.toy-box) .tools { order: 1; }
-}
-
 /* On a sideways phone the controls are taller than the soil is deep. To stay off the lids they go to the very
    bottom, and the picture makes way for a strip of soil that's as deep as they still need. */
 @media (max-height: 500px) and (orientation: landscape) {
   canvas { --strip: max(0px, 110px - 26vh); height: calc(100% - var(--strip)); box-shadow: 0 30vh #33201e; }
   .valves { --top: calc(100% - var(--below) - 14px); }
+}
+
+/* Nor has it any sky to spare. No upright jet or its toy reaches the window's outer sixths, so the panels keep to
+   those. The news and the hint lie between them, and stay above the signs even with a row for each toy. */
+@media (max-height: 500px) and (orientation: landscape) {
+  .top-bar {
+    --side: calc(100vw / 6 - 6px);
+    inset: 4px 4px auto; display: grid; gap: 0 4px; align-items: start;
+    grid-template: "street news tools" auto "street hint tools" 1fr / var(--side) minmax(0, 1fr) var(--side);
+  }
+  .top-bar h1 { margin: 0; }
+  .top-bar h1 span { position: absolute; clip-path: inset(50%); }
+  .group { grid-area: street; flex-wrap: wrap; justify-content: center; gap: 0; padding: 3px; }
+  .group > button { min-width: 0; height: 38px; min-height: 0; padding: 0; font-size: 0.7rem; line-height: 1.15; }
+  .group > [aria-label="Street"] {
+    order: -1; width: 100%; padding-inline: 3px 13px; white-space: normal;
+    background-position: right 8px center, right 3px center;
+  }
+  .clock { padding: 0 4px; }
+  .tools { grid-area: tools; }
+  .tools > button { flex: 0 0 50%; flex-direction: column; gap: 0; }
+  .parcels { grid-area: news; justify-content: center; gap: 0 4px; }
+  .parcels li { margin-bottom: 2px; }
+  .hint { grid-area: hint; }
+  .parcels li, .hint span { padding: 2px 8px; font-size: 0.72rem; line-height: 1.25; vertical-align: top; }
+  .toy-box { inset-inline: 0; }
+  .toy-box button { max-width: var(--side); gap: 1px; padding-inline: 3px 5px; font-size: 0.7rem; }
+  .toy-box svg { flex: 0 1 auto; min-width: 0; }
 }
 
 /* A tall window has no room beside the street, but plenty of sky above it. */

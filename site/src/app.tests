@@ -1131,3 +1131,17 @@ test "whatever the street and the news, a sideways phone's jets, signs and contr
     }
   }
 }
+
+// These streets have the longest hint, the highest sign and the most news.
+test "in other windows too, nothing hides a roof's sign" {
+  set_time_limit(10m)
+  tab = open_phone(390, 800)
+  for number in [0, 4, 6] {
+    pick(tab, "{number + 1}. {streets.all[number].name}")
+    for (across, down) in windows[..] + [(375, 553), (320, 568), (640, 480), (700, 510)] {
+      tab.resize(across, down)
+      wait(100ms)
+      expect are_clear(tab.bounding_boxes(css("{overlays}, .panel")), roof_signs(tab, number))
+    }
+  }
+}
