@@ -1145,3 +1145,25 @@ test "in other windows too, nothing hides a roof's sign" {
     }
   }
 }
+
+test "on a small sideways phone, the finish shows its time, and Next street takes a tap" {
+  set_time_limit(10m)
+  (across, down) = each((667, 375), (568, 320), (844, 290))
+  tab = open_street(across, down, 0)
+  wait(4s)
+  for (choice, lean) in [("d", "left"), ("a", "right")] {
+    tab.press(choice)
+    hold(tab, lean, 7)
+  }
+
+  wait(9.6s)
+  for key in ["1", "3"] { tab.press(key) }
+  expect becomes_true(20s, () => tab.is_visible("All delivered!"))
+  time = tab.texts(css(".clock"))[0]
+  expect tab.is_visible("That took {time}, and your best is {time}.")
+  expect are_clear([tab.bounding_box(css(".finished"))], tab.bounding_boxes(css(".hole button")))
+  touch(tab, "Next street", 1)
+  tab.finger_up()
+  expect valves_after(tab, []) == ["6", "6", "6", "6", "6"]
+  expect tab.has_text("Street", "2. Relay Road")
+}
