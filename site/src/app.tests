@@ -1167,3 +1167,30 @@ test "on a small sideways phone, the finish shows its time, and Next street take
   expect valves_after(tab, []) == ["6", "6", "6", "6", "6"]
   expect tab.has_text("Street", "2. Relay Road")
 }
+
+test "every street's finish is whole and clear on any sideways phone, whatever the news" {
+  set_time_limit(20m)
+  tab = open_street(568, 320, each(0..8))
+  tools = tab.bounding_box(css(".tools"))
+  tab.tap("Watch")
+  expect becomes_true(90s, () => tab.is_visible("All delivered!"))
+  expect tab.bounding_box(css(".tools")) == tools
+
+  // The plumber would go on to the next street, and has a shorter hint.
+  tab.tap("Watch")
+  for (across, down) in sideways_phones {
+    tab.resize(across, down)
+    wait(100ms)
+    panel = tab.bounding_box(css(".finished"))
+    lowest = BoundingBox { ..panel, height: panel.height + growth_of_news(tab) }
+    parts = tab.bounding_boxes(css(".finished > *"))
+    others = tab.bounding_boxes(css(".group, .parcels li, .hint span, .hole button, .sum"))
+    expect parts.size == 3 and are_apart_and_inside(parts + others, across, down)
+    expect is_inside(lowest, across, down) and are_clear([lowest], others)
+  }
+
+  before = settings(tab)[0]
+  tab.tap("Narrow hole 1")
+  wait(100ms)
+  expect settings(tab)[0] != before and tab.is_visible("Next street")
+}
