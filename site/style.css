@@ -144,6 +144,15 @@ canvas:active { cursor: grabbing; }
   .toy-box { inset-inline: 0; }
   .toy-box button { max-width: var(--side); gap: 1px; padding-inline: 3px 5px; font-size: 0.7rem; }
   .toy-box svg { flex: 0 1 auto; min-width: 0; }
+
+  /* The finish is laid out sideways too, so that it ends above the valves. */
+  .finished {
+    top: calc(100% + 4px); display: grid; grid-template: "heading next" "time next" / auto auto; gap: 0 14px;
+    align-items: center; padding: 8px 10px 8px 16px; text-align: start;
+  }
+  .finished h2 { font-size: 1.2rem; }
+  .finished p { margin: 0; font-size: 0.78rem; }
+  .finished button { grid-area: next; }
 }
 
 /* A tall window has no room beside the street, but plenty of sky above it. */
