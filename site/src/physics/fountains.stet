@@ -96,7 +96,9 @@ pub fn Fountains.spout(self, tick: Size) -> List<Drop> {
   shares = @main.shares(tick)
   for hole, share in shares {
     first = tick * supply + drops.size
-    drops.append(List.filled_by(share, k => @jets[hole].drop(hole, @speed(), @bore(hole), first + k)))
+    drops.append(
+      List.filled_by(share, k => @jets[hole].drop(hole, @speed(), @bore(hole), first + k))
+    )
   }
 
   drops

@@ -1,5 +1,5 @@
 // A button that any finger can tap, whatever the others are doing. A browser sends a click only for
-// a finger that's alone, so fingers are followed here, and clicks are left to the mouse and the keys.
+// a finger that's alone, so fingers are followed here, and clicks are for the mouse and the keys.
 
 // A finger may stray off the button, so long as it stays this many pixels from where it landed.
 const wobble = 10.0
@@ -20,7 +20,8 @@ pub view TapButton(children: view(), on.tap, ...button) {
     }
   }
 
-  // A button that heard its own moves would keep hold of the mouse, and get a click that's dragged off.
+  // A button that heard its own moves would hold on to the mouse, and be clicked even if that were
+  // dragged off it.
   <span style.display="contents" on.pointermove={follow(event)}>
     <button
       ...
