@@ -1,5 +1,5 @@
 import random
-import ./streets
+import ./streets { no_parking, streets_to_finish }
 
 // Leaves a street alone for a while, and returns how many seconds the plumber then needs.
 fn seconds_to_finish(take world: World, idle_ticks: Int) -> Int? {
@@ -16,7 +16,8 @@ fn seconds_to_finish(take world: World, idle_ticks: Int) -> Int? {
 
 test "every street can be finished with just the player's controls" {
   set_time_limit(120s)
-  expect seconds_to_finish(World(streets.all[each(0..8)]), each(0, 400)) is some(seconds)
+  expect seconds_to_finish(World(streets.all[each(streets_to_finish)]), each(0, 400))
+      is some(seconds)
     and seconds > 10
 }
 
@@ -32,18 +33,18 @@ fn muddled(street: Size, muddle: Int) -> World {
 
 test "the plumber finishes every street, however its valves have been left" {
   set_time_limit(5m)
-  expect seconds_to_finish(muddled(each(0..8), each(0..3)), each(0, 400)) is not none
+  expect seconds_to_finish(muddled(each(streets_to_finish), each(0..3)), each(0, 400)) is not none
 }
 
 test "the plumber doesn't rock the car on the edge of its roof for ever" {
   set_time_limit(120s)
   (muddle, idle_ticks) = each((8, 296), (21, 777))
-  expect seconds_to_finish(muddled(5, muddle), idle_ticks) is not none
+  expect seconds_to_finish(muddled(no_parking, muddle), idle_ticks) is not none
 }
 
 test "the plumber finishes every street that's been left with all but one valve shut" {
   set_time_limit(5m)
-  var world = World(streets.all[each(0..8)])
+  var world = World(streets.all[each(streets_to_finish)])
   last_jet = each(0..world.street.holes.size)
   for hole in 0..world.street.holes.size {
     if hole != last_jet { world.fountains.turn(hole, -4) }

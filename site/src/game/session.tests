@@ -1,24 +1,28 @@
 import random
 import shading { Vec2, vec2 }
 import ../physics/drop { Drop, lifetime }
+import ./streets {
+  bin_day, duck_crossing, every_street, lantern_square, moving_day, no_parking, playground,
+  puddle_lane, relay_road, rush_hour,
+}
 
 fn run_for(edit session: Session, seconds: Int) {
   for _ in 0..seconds * 60 { session.step() }
 }
 
 test "the clock waits for the first move, and a restart clears it" {
-  var session = Session(1)
+  var session = Session(relay_road)
   session.obey(:move(:point(1, vec2(0, 0))))
   run_for(edit session, 2)
   session.obey(:move(:toggle(0)))
   run_for(edit session, 3)
   expect session.status().seconds == 3
   session.obey(:restart)
-  expect session.status() == Session(1).status()
+  expect session.status() == Session(relay_road).status()
 }
 
 test "a toy goes through each stage, and then the plumber goes on to the next street" {
-  var session = Session(0), stages = List<Stage>()
+  var session = Session(puddle_lane), stages = List<Stage>()
   session.obey(:toggle_plumber)
   for _ in 0..23 * 60 {
     session.step()
@@ -29,11 +33,11 @@ test "a toy goes through each stage, and then the plumber goes on to the next st
   expect stages[0] == :waiting and stages[stages.size - 2..] == [:settling, :delivered]
   expect session.status().is_finished and session.status().seconds < 22
   run_for(edit session, 5)
-  expect session.status().street == 1 and session.status().is_watching
+  expect session.status().street == relay_road and session.status().is_watching
 }
 
 test "a move takes over from the plumber, but the help isn't forgotten" {
-  var session = Session(0)
+  var session = Session(puddle_lane)
   session.obey(:toggle_plumber)
   session.obey(:move(:lean(1)))
   expect not session.status().is_watching and session.status().was_helped
@@ -41,7 +45,7 @@ test "a move takes over from the plumber, but the help isn't forgotten" {
 
 test "a turn starts the clock and takes over from the plumber, even past a valve's end" {
   turn: Move = each(:turn(2, -1), :turn(2, 1), :turn_chosen(-1), :turn_chosen(1))
-  var session = Session(0)
+  var session = Session(puddle_lane)
   session.obey(:move(turn))
   run_for(edit session, 1)
   expect session.status().seconds == 1
@@ -67,9 +71,11 @@ fn settles_at(take session: Session, meters: F32) -> Bool {
 }
 
 test "the jets settle at the height that the uncovered settings add up to" {
-  expect settles_at(set_to(1, [4, 2, 4, 4, 4]), 6.75) and settles_at(set_to(0, [2, 0, 0]), 15)
-  expect settles_at(set_to(0, [2, 2, 2]), 13.5) and settles_at(set_to(0, [4, 4, 4]), 9.5)
-  expect settles_at(set_to(5, [0, 4, 1]), 14.25)
+  expect settles_at(set_to(relay_road, [4, 2, 4, 4, 4]), 6.75)
+    and settles_at(set_to(puddle_lane, [2, 0, 0]), 15)
+  expect settles_at(set_to(puddle_lane, [2, 2, 2]), 13.5)
+    and settles_at(set_to(puddle_lane, [4, 4, 4]), 9.5)
+  expect settles_at(set_to(no_parking, [0, 4, 1]), 14.25)
 }
 
 fn shut(edit session: Session, hole: Size) {
@@ -77,14 +83,14 @@ fn shut(edit session: Session, hole: Size) {
 }
 
 test "a shut valve counts as nothing in the pressure" {
-  var puddle_lane = Session(0), relay_road = set_to(1, [4, 4, 4, 2, 4])
-  shut(edit puddle_lane, 0)
-  shut(edit relay_road, 1)
-  expect settles_at(puddle_lane, 12) and settles_at(relay_road, 8.5)
+  var three_holes = Session(puddle_lane), five_holes = set_to(relay_road, [4, 4, 4, 2, 4])
+  shut(edit three_holes, 0)
+  shut(edit five_holes, 1)
+  expect settles_at(three_holes, 12) and settles_at(five_holes, 8.5)
 }
 
 test "the car rides high with a narrow jet waiting beside it" {
-  var session = Session(5)
+  var session = Session(no_parking)
   run_for(edit session, 3)
   for move in [Move.toggle(0), :turn(2, -3)] { session.obey(:move(move)) }
   run_for(edit session, 4)
@@ -95,7 +101,7 @@ test "the car rides high with a narrow jet waiting beside it" {
 }
 
 test "the car can be passed to the narrow jet, as No Parking's hint says" {
-  var session = set_to(5, [0, 4, 1])
+  var session = set_to(no_parking, [0, 4, 1])
   run_for(edit session, each(4, 5, 6))
   session.world.fountains.aim(1, 0.3)
   while session.world.bodies[0].at.x < 0 {
@@ -109,7 +115,7 @@ test "the car can be passed to the narrow jet, as No Parking's hint says" {
 }
 
 test "in Rush Hour the plumber flies both toys at once, on unequal jets, and delivers them" {
-  var session = Session(7), together = 0, longest = 0
+  var session = Session(rush_hour), together = 0, longest = 0
   run_for(edit session, each(0, 3, 10))
   session.obey(:toggle_plumber)
   while not session.status().is_finished {
@@ -126,7 +132,7 @@ test "in Rush Hour the plumber flies both toys at once, on unequal jets, and del
 }
 
 test "Rush Hour's hint does put both toys in the air, higher than their roofs" {
-  var session = set_to(7, [1, 0, 4])
+  var session = set_to(rush_hour, [1, 0, 4])
   run_for(edit session, 4)
   for _ in 0..10 * 60 {
     session.step()
@@ -137,7 +143,7 @@ test "Rush Hour's hint does put both toys in the air, higher than their roofs" {
 fn first_stage(session: Session) -> Stage { session.status().parcels[0].stage }
 
 test "a toy needs more water after two seconds in a jet, until it lifts or is out of the jet" {
-  var session = Session(5)
+  var session = Session(no_parking)
   for _ in 0..119 { session.step() }
   expect first_stage(session) == :waiting
   for _ in 0..3 { session.step() }
@@ -162,7 +168,7 @@ test "a toy needs more water after two seconds in a jet, until it lifts or is ou
 }
 
 test "a ball that only hops in a narrow jet goes on needing more water, and one that rides doesn't" {
-  var session = set_to(0, [1, 4, 4])
+  var session = set_to(puddle_lane, [1, 4, 4])
   run_for(edit session, 3)
   for _ in 0..10 * 60 {
     session.step()
@@ -171,7 +177,7 @@ test "a ball that only hops in a narrow jet goes on needing more water, and one 
 }
 
 test "a toy on a lid or a shut hole doesn't need more water, even with another jet raining on it" {
-  var session = Session(5)
+  var session = Session(no_parking)
   if each(false, true) { shut(edit session, 1) } else { session.obey(:move(:toggle(1))) }
   session.world.fountains.aim(0, 0.1)
   for _ in 0..8 * 60 {
@@ -183,21 +189,21 @@ test "a toy on a lid or a shut hole doesn't need more water, even with another j
 }
 
 test "toys can be dropped only into the playground, which holds ten and is never finished" {
-  var street = Session(0), playground = Session(8)
+  var street = Session(puddle_lane), session = Session(playground)
   street.obey(:drop_in(:car))
   expect street.world.bodies.size == 2
 
-  for kind in Kind.all[..] + Kind.all { playground.obey(:drop_in(kind)) }
-  run_for(edit playground, 20)
-  expect playground.world.bodies.size == 10 and not playground.status().is_finished
-  expect playground.world.bodies.all(body => body.at.x.abs() < 18 and 0.4 < body.at.y < 12)
+  for kind in Kind.all[..] + Kind.all { session.obey(:drop_in(kind)) }
+  run_for(edit session, 20)
+  expect session.world.bodies.size == 10 and not session.status().is_finished
+  expect session.world.bodies.all(body => body.at.x.abs() < 18 and 0.4 < body.at.y < 12)
 
-  playground.obey(:toggle_plumber)
-  expect playground.status().street == 0 and playground.status().is_watching
+  session.obey(:toggle_plumber)
+  expect session.status().street == puddle_lane and session.status().is_watching
 }
 
 test "the toy box drops nothing over a shut hole, whenever it's asked" {
-  var session = Session(8)
+  var session = Session(playground)
   for hole in [0, 2] { shut(edit session, hole) }
   expect session.status().holes.map(hole => hole.mean_tenths) == [0, 0, 0, 0, 300, 0]
   for _ in 0..each(0..6) { session.step() }
@@ -209,17 +215,17 @@ test "the toy box drops nothing over a shut hole, whenever it's asked" {
 }
 
 test "the player is told why a toy on a roof doesn't count yet" {
-  toy = Session(0).world.toys[0]
+  toy = Session(puddle_lane).world.toys[0]
   expect stage_of(Toy { ..toy, stranded_ticks: 100 }) == :stranded
   expect stage_of(Toy { ..toy, is_in_place: true, dry_ticks: 5 }) == :splashed
 }
 
 test "a plumber who gets nowhere starts the street again" {
   set_time_limit(120s)
-  var session = Session(0)
+  var session = Session(puddle_lane)
   session.obey(:toggle_plumber)
   for _ in 0..102 {
-    session.world = World(streets.all[0])
+    session.world = World(streets.all[puddle_lane])
     run_for(edit session, 1)
   }
 
@@ -227,7 +233,7 @@ test "a plumber who gets nowhere starts the street again" {
 }
 
 test "a street stays finished, with its clock stopped, even once a toy no longer counts" {
-  var session = Session(0)
+  var session = Session(puddle_lane)
   session.obey(:toggle_plumber)
   while not session.status().is_finished {
     expect not session.world.is_finished()
@@ -237,7 +243,7 @@ test "a street stays finished, with its clock stopped, even once a toy no longer
   finished = session.status()
   expect finished.parcels.all(parcel => parcel.stage == :delivered)
   session.obey(:toggle_plumber)
-  session.world = World(streets.all[0])
+  session.world = World(streets.all[puddle_lane])
   run_for(edit session, 6)
   expect session.status().parcels.all(parcel => parcel.stage == :waiting)
   expect session.status().is_finished and session.status().seconds == finished.seconds
@@ -245,7 +251,7 @@ test "a street stays finished, with its clock stopped, even once a toy no longer
 
 test "letting go of a pointer that held no jet doesn't start the clock, or stop the plumber" {
   stray: Move = each(:release(1), :cancel(1))
-  var session = Session(0)
+  var session = Session(puddle_lane)
   session.obey(:move(:press(1, vec2(0, 3))))
   session.obey(:restart)
   session.obey(:move(stray))
@@ -281,7 +287,7 @@ fn any_order(edit dice: random.Rng) -> Order {
 
 test "whatever the page sends, the session goes on, with its toys in the street" {
   set_time_limit(120s)
-  street = each(0..streets.all.size)
+  street = each(every_street)
   var session = Session(street), dice = random.new(u64(street))
   for _ in 0..300 {
     session.obey(any_order(edit dice))
@@ -296,8 +302,7 @@ test "whatever the page sends, the session goes on, with its toys in the street"
 
 // Plays a street for 20 seconds without turning a valve, and boils every drop and toy of every tick
 // down to one number.
-fn fingerprint(name: Str) -> u32 {
-  street = streets.all.find_where(street => street.name == name) else panic("there's such a street")
+fn fingerprint(street: Size) -> u32 {
   var session = Session(street), dice = random.new(1), print: u32 = 0
   for tick in 0..20 * 60 {
     if tick % 90 == 89 {
@@ -323,14 +328,14 @@ fn with_places(take print: u32, world: World) -> u32 {
 
 // These numbers were taken from the game as it was before it had valves.
 test fingerprint {
-  "Puddle Lane"    => 451609492
-  "Relay Road"     => 693405274
-  "Bin Day"        => 195752801
-  "Duck Crossing"  => 595124958
-  "Moving Day"     => 1224581483
-  "No Parking"     => 3362357339
-  "Lantern Square" => 1331655926
-  "Playground"     => 3618925844
+  puddle_lane    => 451609492
+  relay_road     => 693405274
+  bin_day        => 195752801
+  duck_crossing  => 595124958
+  moving_day     => 1224581483
+  no_parking     => 3362357339
+  lantern_square => 1331655926
+  playground     => 3618925844
 }
 
 // The same for 20 seconds of any orders that stay on one street and take no valve past a quarter.
@@ -343,7 +348,7 @@ fn fingerprint_with_valves(street: Size) -> u32 {
       if is_recorded(session, order) { session.obey(order) }
     }
 
-    if tick == 15 * 60 and street != 8 { session.obey(:toggle_plumber) }
+    if tick == 15 * 60 and street != playground { session.obey(:toggle_plumber) }
     session.step()
     print = with_places(print, session.world)
   }
@@ -364,20 +369,20 @@ fn is_recorded(session: Session, order: Order) -> Bool {
 
 // These numbers were taken from the game as it was before a valve could be shut.
 test fingerprint_with_valves {
-  0 => 1004170348
-  1 => 2337624074
-  2 => 410151819
-  3 => 314326066
-  4 => 2722705877
-  5 => 1203638132
-  6 => 1632744452
-  7 => 2358588661
-  8 => 2836984626
+  puddle_lane    => 1004170348
+  relay_road     => 2337624074
+  bin_day        => 410151819
+  duck_crossing  => 314326066
+  moving_day     => 2722705877
+  no_parking     => 1203638132
+  lantern_square => 1632744452
+  rush_hour      => 2358588661
+  playground     => 2836984626
 }
 
 test "a duck that a jet holds against a wall isn't called stuck, and comes off it with no jump" {
   set_time_limit(120s)
-  var session = Session(3), ticks_on_wall = 0
+  var session = Session(duck_crossing), ticks_on_wall = 0
   for _ in 0..each(480, 479, 660, 720) { session.step() }
   for _ in 0..13 { session.obey(:move(:lean(-1))) }
   for tick in 0..65 * 60 {
@@ -408,7 +413,7 @@ fn shares(session: Session) -> List<Int> { session.status().holes.map(hole => ho
 fn aims(session: Session) -> List<F32> { session.world.fountains.jets.map(jet => jet.aim) }
 
 test "a jet's falling water takes a drag or a tap, and the covered hole beneath it doesn't" {
-  var session = after(set_to(0, [0, 4, 0]), [:choose(1), :choose(1), :lean(5)])
+  var session = after(set_to(puddle_lane, [0, 4, 0]), [:choose(1), :choose(1), :lean(5)])
   run_for(edit session, 7)
   water = vec2(10.3, 7)
   leaned = dragged(session, water, -6.8)
@@ -418,7 +423,7 @@ test "a jet's falling water takes a drag or a tap, and the covered hole beneath 
 }
 
 test "a tap on a lid opens it, even with another jet's water falling on it" {
-  var session = after(set_to(0, [4, 4, 0]), [:choose(1), :choose(1), :lean(3)])
+  var session = after(set_to(puddle_lane, [4, 4, 0]), [:choose(1), :choose(1), :lean(3)])
   run_for(edit session, 7)
   lid = vec2(each(4.1, 5, 5.9), 0.1)
   expect session.world.drops.any(drop => (drop.at - lid).length() < 0.5)
@@ -460,7 +465,7 @@ fn source_of(drop: Drop, holes: [F32]) -> Size {
 
 test "a press anywhere on a jet's arc works just its hole, and so does one on a lid or a cap" {
   set_time_limit(5m)
-  session = worked_at_random(each(0..streets.all.size), each(0..4))
+  session = worked_at_random(each(every_street), each(0..4))
   holes = session.world.street.holes
   for hole, x in holes {
     for at in [vec2(x - 1, 0), vec2(x, 0.35), vec2(x + 1, 0)] {
@@ -489,7 +494,8 @@ test "a press anywhere on a jet's arc works just its hole, and so does one on a 
 }
 
 test "the spray off a toy works its own jet, wherever that's out of reach of the other holes" {
-  var session = after(set_to(0, [0, 0, 4]), [:choose(1), :choose(-1), :lean(each(-2, 0, 2))])
+  var session =
+    after(set_to(puddle_lane, [0, 0, 4]), [:choose(1), :choose(-1), :lean(each(-2, 0, 2))])
   run_for(edit session, 6)
   spray = session.world.drops.filter(drop => drop.phase == :spray and drop.at.y > 7)
   expect spray.size > 100
@@ -497,7 +503,7 @@ test "the spray off a toy works its own jet, wherever that's out of reach of the
 }
 
 test "spray takes no press from a lid or a jet that's within reach" {
-  var session = set_to(0, [4, 0, 4])
+  var session = set_to(puddle_lane, [4, 0, 4])
   run_for(edit session, 6)
   for (hole, x, top) in [(1, F32(0), F32(3)), (0, -5, 8), (2, 5, 8)] {
     spray = session.world.drops.filter(drop => (drop.at.x - x).abs() < 1.3 and drop.at.y < top)
@@ -524,19 +530,19 @@ fn fingerprint_of_dry_taps(street: Size) -> u32 {
 
 // These numbers were taken from the game as it was before falling water took a press.
 test fingerprint_of_dry_taps {
-  0 => 3177395383
-  1 => 3205910289
-  2 => 3253857015
-  3 => 1911945550
-  4 => 1600858766
-  5 => 4143706321
-  6 => 3251204700
-  7 => 3183281816
-  8 => 2083556739
+  puddle_lane    => 3177395383
+  relay_road     => 3205910289
+  bin_day        => 3253857015
+  duck_crossing  => 1911945550
+  moving_day     => 1600858766
+  no_parking     => 4143706321
+  lantern_square => 3251204700
+  rush_hour      => 3183281816
+  playground     => 2083556739
 }
 
 test "water that's still in the air takes no tap once its hole has no jet" {
-  var session = after(set_to(0, [4, 4, 0]), [:choose(1), :choose(1), :lean(3)])
+  var session = after(set_to(puddle_lane, [4, 4, 0]), [:choose(1), :choose(1), :lean(3)])
   run_for(edit session, 7)
   water = vec2(4.5, 8)
   expect works_only(session, water, 1)

@@ -1,5 +1,8 @@
 import random
 import shading { direction }
+import ./streets {
+  every_street, lantern_square, no_parking, playground, puddle_lane, streets_to_finish,
+}
 
 fn run_for(edit world: World, seconds: Int) {
   for _ in 0..seconds * 60 { world.step() }
@@ -7,20 +10,20 @@ fn run_for(edit world: World, seconds: Int) {
 
 // Puddle Lane, with the beach ball moved to somewhere else.
 fn with_ball_at(x: F32, y: F32) -> World {
-  var world = World(streets.all[0])
+  var world = World(streets.all[puddle_lane])
   world.bodies[0].at = vec2(x, y)
   world
 }
 
 test "left alone, the balls ride their jets and nothing is delivered" {
-  var world = World(streets.all[0])
+  var world = World(streets.all[puddle_lane])
   run_for(edit world, 30)
   expect world.bodies.all(body => body.at.y > 6) and not world.toys.any(toy => toy.delivery.is_done)
   expect world.drops.size <= water_main.supply * drop.lifetime
 }
 
 test "leaning the outer jets is enough to finish the first street" {
-  var world = World(streets.all[0])
+  var world = World(streets.all[puddle_lane])
   run_for(edit world, each(4, 7))
   lean: F32 = each(0.25, 0.5)
   world.fountains.aim(0, -lean)
@@ -78,7 +81,8 @@ test "a ball that sits on another toy isn't delivered" {
 
 test "the gutter washes any fallen toy back to a hole, along the road" {
   kind = each(Kind.all)
-  var world = World(Street { ..streets.all[0], errands: [Errand { kind, x: 2, roof: 1 }] })
+  var world =
+    World(Street { ..streets.all[puddle_lane], errands: [Errand { kind, x: 2, roof: 1 }] })
   world.fountains.toggle(1)
   start = world.bodies[0].at.y
   for _ in 0..240 {
@@ -90,7 +94,7 @@ test "the gutter washes any fallen toy back to a hole, along the road" {
 }
 
 test "in each tick that no drop touches a ball in the air, it falls freely" {
-  var world = World(streets.all[0]), dry_ticks = 0
+  var world = World(streets.all[puddle_lane]), dry_ticks = 0
   run_for(edit world, 3)
   world.fountains.toggle(2)
   while world.bodies[0].at.y > 2 {
@@ -106,7 +110,7 @@ test "in each tick that no drop touches a ball in the air, it falls freely" {
 
 test "however the holes are worked, the toys stay in the street and out of the houses" {
   set_time_limit(120s)
-  (number, turns_valves) = (each(0..streets.all.size), each(false, true))
+  (number, turns_valves) = (each(every_street), each(false, true))
   var world = World(streets.all[number]), dice = random.new(u64(number))
   for _ in 0..40 {
     hole = dice.below(world.street.holes.size)
@@ -122,7 +126,7 @@ test "however the holes are worked, the toys stay in the street and out of the h
 }
 
 test "a car with one wheel on its roof and the other on a bin isn't delivered" {
-  var world = World(streets.all[5])
+  var world = World(streets.all[no_parking])
   for hole in [1, 2] { world.fountains.toggle(hole) }
   world.bodies[0] = Body { ..Body(:car, vec2(8.7, 4.2)), facing: vec2(0.8, 0.6) }
   bin = Body { ..Body(:green_bin, vec2(10, 3.5)), facing: vec2(0, 1) }
@@ -159,7 +163,7 @@ fn tipped(kind: Kind, side: F32, angle: F32) -> Body {
 fn on_the_wide_roof(bodies: [Body], wanted: Size) -> World {
   var errands = bodies.map(body => Errand { kind: body.kind, x: 0, roof: none })
   errands[wanted].roof = 1
-  var world = World(Street { ..streets.all[5], errands, covered: [1, 2] })
+  var world = World(Street { ..streets.all[no_parking], errands, covered: [1, 2] })
   for k, body in bodies { world.bodies[k] = body }
   world
 }
@@ -188,7 +192,7 @@ test "a toy with a stray one against its side stays on its roof, and counts once
 }
 
 test "in every tick, 30 drops rise into the street, each from a hole whose share it is" {
-  var world = World(Street { ..streets.all[8], errands: [], covered: [] })
+  var world = World(Street { ..streets.all[playground], errands: [], covered: [] })
   for hole, by in each([0, 0, 0, 0, 0, 0], [-3, 0, -1, -2, -3, 0], [0, -4, -4, -1, -3, -4]) {
     world.fountains.turn(hole, by)
   }
@@ -209,7 +213,8 @@ test "in every tick, 30 drops rise into the street, each from a hole whose share
 }
 
 test "each lid that goes on throws the water from an open hole higher" {
-  var world = World(Street { ..streets.all[8], errands: [], covered: [] }), last_top: F32 = 0
+  var world = World(Street { ..streets.all[playground], errands: [], covered: [] })
+  var last_top: F32 = 0
   for lid in 0..6 {
     run_for(edit world, 4)
     top = world.drops.filter(it => it.at.x > 9).map(it => it.at.y).max() else 0
@@ -222,7 +227,8 @@ test "each lid that goes on throws the water from an open hole higher" {
 test "a toy in the air gains the momentum that the street's water loses, and no more" {
   kind = each(Kind.all)
   errand = Errand { kind, x: 2.2, roof: none }
-  var world = World(Street { ..streets.all[8], errands: [errand], covered: [0, 1, 2, 4, 5] })
+  var world =
+    World(Street { ..streets.all[playground], errands: [errand], covered: [0, 1, 2, 4, 5] })
   var wet_ticks = 0, dry_ticks = 0
   for tick in 0..450 {
     if tick == 240 {
@@ -302,7 +308,7 @@ test "a toy that's still, just over its roof, doesn't count if something else is
 }
 
 test "in every street, a toy counts on its own roof and on no other" {
-  street = streets.all[each(0..streets.all.size)]
+  street = streets.all[each(every_street)]
   k = each(0..street.errands.size)
   for number, house in street.houses {
     var world = World(street)
@@ -351,7 +357,7 @@ fn step_dry(edit world: World) {
 }
 
 test "a toy that's teetering on a rim isn't counted, only to fall off by itself" {
-  street = streets.all[6]
+  street = streets.all[lantern_square]
   errand = street.errands[each(0, 2)]
   body = if errand.kind == :duck {
     Body { ..Body(:duck, vec2(-11.428, 5.795)), facing: direction(-1.216) }
@@ -397,7 +403,7 @@ fn landings(street: Street, errand: Errand, throws: Int) -> List<World> {
 
 test "however a toy lands, it's not left waiting, and once it counts it stays just where it is" {
   set_time_limit(120s)
-  street = streets.all[each(0..8)]
+  street = streets.all[each(streets_to_finish)]
   var counted = landings(street, each(street.errands), 30).filter(world => world.is_finished())
   expect counted.size >= 20
   for edit world in counted {
@@ -409,7 +415,7 @@ test "however a toy lands, it's not left waiting, and once it counts it stays ju
 
 test "however a toy lands, once it counts it needs nothing but its own house" {
   set_time_limit(120s)
-  street = streets.all[each(0..8)]
+  street = streets.all[each(streets_to_finish)]
   errand = each(street.errands)
   house = street.houses[errand.roof else panic("the errand has a roof")]
   for world in landings(street, errand, 30).filter(world => world.is_finished()) {
@@ -422,7 +428,7 @@ test "however a toy lands, once it counts it needs nothing but its own house" {
 }
 
 test "a car that's standing on its bumper against the next house isn't delivered" {
-  street = streets.all[5]
+  street = streets.all[no_parking]
   car = Body { ..Body(:car, vec2(11.539, 4.578)), facing: direction(1.068) }
   var world = with_only(street, street.errands[0], car)
   for _ in 0..3 * 60 { step_dry(edit world) }
@@ -438,7 +444,7 @@ test "a car that's standing on its bumper against the next house isn't delivered
 }
 
 test "a car that's parked on its wheels is delivered, even with its bumper on the next house" {
-  street = streets.all[5]
+  street = streets.all[no_parking]
   var world = with_only(street, street.errands[0], standing_at(:car, 10.8, 2.8))
   met = contacts.find(world.bodies, world.scenery)
   expect met.any(it => it.partner is :scenery(part) and world.surfaces[part] == :house(2))
@@ -449,7 +455,7 @@ test "a car that's parked on its wheels is delivered, even with its bumper on th
 // Lantern Square with only its duck, which has just landed by the books at this angle. The one jet
 // arches onto it.
 fn with_duck_by_the_books(angle: F32) -> World {
-  street = Street { ..streets.all[6], covered: [0, 2, 3] }
+  street = Street { ..streets.all[lantern_square], covered: [0, 2, 3] }
   var world = with_only(street, street.errands[2], Body.on_road(:duck, 9))
   world.fountains.aim(1, -0.2)
   run_for(edit world, 5)
@@ -473,7 +479,8 @@ test "a duck that spray pins against the books isn't stuck for as long as that l
 test "a dry duck that needs the books to lean on is put back after four seconds" {
   var wet = with_duck_by_the_books(4)
   run_for(edit wet, 3)
-  var world = with_only(streets.all[6], streets.all[6].errands[2], wet.bodies[0])
+  var world =
+    with_only(streets.all[lantern_square], streets.all[lantern_square].errands[2], wet.bodies[0])
   for _ in 0..239 { step_dry(edit world) }
   expect world.toys[0].is_in_place
   step_dry(edit world)
@@ -482,7 +489,7 @@ test "a dry duck that needs the books to lean on is put back after four seconds"
 
 test "a ball that lies still on the wrong roof is put back, even under spray" {
   var world = with_duck_by_the_books(0)
-  world.toys[0].errand = streets.all[6].errands[0]
+  world.toys[0].errand = streets.all[lantern_square].errands[0]
   world.bodies[0] = standing_at(:bowling_ball, -17, 4.4)
   for _ in 0..239 { world.step() }
   expect world.bodies[0].at.y > 4.4 and world.toys[0].is_wet()
@@ -492,7 +499,7 @@ test "a ball that lies still on the wrong roof is put back, even under spray" {
 
 test "water spares no toy that's lying on the wrong roof, or on another toy" {
   kind = each(Kind.all)
-  var world = World(Street { ..streets.all[5], errands: [], covered: [1, 2] })
+  var world = World(Street { ..streets.all[no_parking], errands: [], covered: [1, 2] })
   if each(false, true) {
     world.add(Errand { kind, x: 1, roof: 0 }, standing_at(kind, 8.3, 2.8))
   } else {
