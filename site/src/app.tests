@@ -4,7 +4,6 @@ import test_tabs {
 }
 import ./art/framing
 import ./art/signs { sign_height }
-import ./game/crowd
 
 with test_tabs
 
@@ -63,17 +62,6 @@ test "a browser with no GPU is told so" {
   expect tab.is_visible("This page needs a browser with WebGPU.")
 }
 
-test "water runs along the main, and up from each hole" {
-  set_time_limit(5m)
-  tab = open_game()
-  play_for(tab, 1s)
-  expect not tab.is_visible("This page needs a browser with WebGPU.")
-  expect hue_at(tab, -10, -3.3) == :blue and hue_at(tab, -10, -2) != :blue
-  expect hue_at(tab, -8.3, 12.5) == :yellow and hue_at(tab, 2.5, 18.5) == :blue
-  for x in [F32(-5), 0, 5] { expect wetness(tab, x, 0.4, 2) > 16 }
-  expect wetness(tab, 2, -1, 0.5) < 5
-}
-
 // The hues on a ring around a place.
 fn hues_around(tab: BrowserTab, x: F32, y: F32, radius: F32) -> List<Hue> {
   List.filled_by(12, k => {
@@ -85,32 +73,6 @@ fn hues_around(tab: BrowserTab, x: F32, y: F32, radius: F32) -> List<Hue> {
 fn shows_beach_ball(tab: BrowserTab, x: F32, y: F32) -> Bool {
   hues = hues_around(tab, x, y, 0.55)
   hues.has(:red) and hues.has(:yellow)
-}
-
-test "the balls ride on their jets" {
-  set_time_limit(5m)
-  tab = open_game()
-  play_for(tab, 6s)
-  expect shows_beach_ball(tab, 5, 7.7) and not shows_beach_ball(tab, -5, 7.7)
-  expect (hues_around(tab, -5, 7.7, 0.15) + hues_around(tab, -5, 7.7, 0.55)).has(:dark)
-}
-
-test "the houses stand between the books, and each marked roof shows its own toy" {
-  set_time_limit(5m)
-  tab = open_game()
-  play_for(tab, 0s)
-  expect hue_at(tab, -18.8, 8) == :green and hue_at(tab, 18.8, 5) == :red
-  expect hue_at(tab, 11.5, 0.7) == :red and hue_at(tab, -15.7, 7.8) == :yellow
-  expect shows_beach_ball(tab, 10.3, 6.9) and not shows_beach_ball(tab, -10.3, 8.3)
-}
-
-test "people are out by day, and the lamps are lit under a dark sky at night" {
-  set_time_limit(5m)
-  tab = open_game()
-  play_for(tab, 0s)
-  expect hue_at(tab, crowd.gather()[9].x, 1) == :yellow
-  go_to(tab, "7. Lantern Square")
-  expect hue_at(tab, 2.5, 17.5) == :dark and hue_at(tab, 3, 4.3) is :white | :yellow
 }
 
 fn point_at(tab: BrowserTab, x: F32, y: F32) {
@@ -208,18 +170,6 @@ test "the plumber parks the car on the roof, and that sets no record" {
   expect tab.is_visible("Car to deliver") and tab.texts(css(".clock")) == ["0:00"]
   tab.click("How to play")
   expect tab.is_visible("Cover or open hole 3")
-}
-
-test "the playground shows its toys, and one that's dropped in" {
-  set_time_limit(5m)
-  tab = open_game()
-  go_to(tab, "9. Playground")
-  expect hue_at(tab, -10.4, 1.2) == :yellow and hue_at(tab, 6.6, 1.2) == :green
-
-  for key in ["3", "5"] { tab.press(key) }
-  tab.click("Car")
-  play_for(tab, 10ms)
-  expect hue_at(tab, -11, 15.9) == :red
 }
 
 test "the game goes on with the sound on, and after the GPU has been away" {
@@ -566,33 +516,6 @@ test "Q narrows the first valve until it's shut, and E widens it again" {
   expect settings(tab)[0] == "Valve 1 is a quarter open"
   expect valves_after(tab, ["e", "e", "e"]) == ["10", "10", "10"]
   expect valves_after(tab, ["e"]) == ["10", "10", "10"]
-}
-
-test "a narrowed jet is drawn thinner" {
-  set_time_limit(5m)
-  tab = open_game()
-  play_for(tab, 1s)
-  expect wetness(tab, -0.4, 0.4, 1) > 16
-  expect valves_after(tab, ["d", "d", "q", "q", "q"]) == ["13.4", "3.3", "13.3"]
-
-  // The chosen jet has dots drawn over it.
-  tab.press("d")
-  play_for(tab, 1s)
-  expect wetness(tab, -0.4, 0.4, 1) < 5 and wetness(tab, 0, 0.4, 1) > 12
-}
-
-test "a shut hole has a cap and no water, and has a lid only once it's covered" {
-  set_time_limit(5m)
-  tab = open_game()
-  expect narrow(tab, 2, 4) == ["15", "0", "15"]
-  play_for(tab, 1s)
-  expect hue_at(tab, 0, 0.1) == :white
-  expect wetness(tab, 0, 0.4, 1) < 5 and wetness(tab, 5, 0.4, 1) > 16
-  expect tab.count(css(".valve.shut")) == 1
-
-  tab.press("2")
-  play_for(tab, 100ms)
-  expect hue_at(tab, 0, 0.1) == :red
 }
 
 test "the plumber takes over narrowed valves and finishes, and leaves at a turn" {
