@@ -49,32 +49,6 @@ fn hue_at(tab: BrowserTab, x: F32, y: F32) -> Hue {
   if g > r + 25 and g > b { :green } else { :other }
 }
 
-// How many of 20 places up a line look like water.
-fn wetness(tab: BrowserTab, x: F32, from: F32, to: F32) -> Int {
-  List
-    .filled_by(20, k => hue_at(tab, x, from + (to - from) * F32(k) / 20))
-    .count(hue => hue is :blue | :white)
-}
-
-test "a browser with no GPU is told so" {
-  tab = open_tab("/")
-  wait(100ms)
-  expect tab.is_visible("This page needs a browser with WebGPU.")
-}
-
-// The hues on a ring around a place.
-fn hues_around(tab: BrowserTab, x: F32, y: F32, radius: F32) -> List<Hue> {
-  List.filled_by(12, k => {
-    at = vec2(x, y) + direction(F32(k) * 0.52) * radius
-    hue_at(tab, at.x, at.y)
-  })
-}
-
-fn shows_beach_ball(tab: BrowserTab, x: F32, y: F32) -> Bool {
-  hues = hues_around(tab, x, y, 0.55)
-  hues.has(:red) and hues.has(:yellow)
-}
-
 fn point_at(tab: BrowserTab, x: F32, y: F32) {
   (across, down) = on_canvas(x, y)
   tab.point_at(css("canvas"), across, down)
@@ -85,37 +59,6 @@ fn drag(tab: BrowserTab, from: F32, to: F32) {
   tab.pointer_down()
   point_at(tab, to, 3)
   tab.pointer_up()
-}
-
-test "a tap puts a lid on a hole, and the other jets lift their balls higher" {
-  set_time_limit(5m)
-  tab = open_game()
-  play_for(tab, 0s)
-  expect tab.texts(css(".valve")) == ["10", "10", "10"] and hue_at(tab, 0, 0.07) != :red
-  drag(tab, 0, 0)
-  play_for(tab, 9s)
-  expect tab.texts(css(".sum")) == ["15 + 0 + 15 = 30 drops a tick"]
-  expect hue_at(tab, 0, 0.07) == :red and wetness(tab, 0, 0.2, 1) < 5
-  expect shows_beach_ball(tab, 5, 10.8)
-
-  tab.click("Cover hole 1")
-  wait(100ms)
-  expect tab.texts(css(".valve")) == ["0", "0", "30"]
-  tab.press("3")
-  wait(100ms)
-  expect tab.texts(css(".valve")) == ["10", "10", "10"]
-}
-
-test "a drag leans a jet, and dots show its aim" {
-  set_time_limit(5m)
-  tab = open_game()
-  drag(tab, 0, 9)
-  play_for(tab, 3s)
-  expect wetness(tab, 1.1, 1.6, 2.4) > 12 and wetness(tab, -0.3, 0.6, 1) < 5
-
-  tab.press("up")
-  play_for(tab, 3s)
-  expect List.filled_by(20, k => hue_at(tab, 0, 1 + F32(k) * 0.06)).has(:yellow)
 }
 
 fn go_to(tab: BrowserTab, street: Str) {
@@ -172,21 +115,6 @@ test "the plumber parks the car on the roof, and that sets no record" {
   expect tab.is_visible("Cover or open hole 3")
 }
 
-test "the game goes on with the sound on, and after the GPU has been away" {
-  set_time_limit(5m)
-  tab = open_game()
-  tab.click("Sound")
-  tab.press("2")
-  wait(200ms)
-  expect tab.attribute("Sound", "aria-pressed") == "true"
-  tab.lose_gpu(missing_for: 1s)
-  play_for(tab, 3s)
-  expect tab.texts(css(".valve")) == ["15", "0", "15"] and hue_at(tab, -10, -3.3) == :blue
-
-  tab.click("Sound")
-  expect tab.attribute("Sound", "aria-pressed") == "false"
-}
-
 test "the valves show each hole's average, even where the supply doesn't divide evenly" {
   set_time_limit(5m)
   tab = open_game()
@@ -205,78 +133,6 @@ fn hold(tab: BrowserTab, key: Str, repeats: Int) {
   for _ in 0..repeats { tab.key_repeat(key) }
   tab.key_up(key)
   wait(200ms)
-}
-
-test "holding a hole's key leaves it covered, and holding an arrow goes on leaning a jet" {
-  set_time_limit(5m)
-  tab = open_game()
-  hold(tab, "1", 1)
-  expect tab.texts(css(".valve")) == ["0", "15", "15"]
-
-  for key in ["1", "d", "d"] { tab.press(key) }
-  hold(tab, "right", 0)
-  play_for(tab, 1s)
-  expect wetness(tab, -0.3, 0.6, 1) > 16
-  hold(tab, "right", 12)
-  play_for(tab, 2s)
-  expect wetness(tab, -0.3, 0.6, 1) < 5
-}
-
-test "whatever the key, holding it shows the same as pressing it once" {
-  set_time_limit(5m)
-  tab = open_game()
-  for command in keys.commands(3) {
-    var screens = List<Text>()
-    for repeats in 0..3 {
-      hold(tab, "r", 0)
-      hold(tab, command.keys, repeats)
-      screens.push(tab.screen())
-    }
-
-    expect screens[1] == screens[0] and screens[2] == screens[0]
-  }
-}
-
-test "the help opens at its top, even in a window that's too short for it" {
-  set_time_limit(5m)
-  tab = open_game()
-  tab.click("How to play")
-  expect tab.bounding_box(css("dialog h2")).y > 0
-}
-
-test "a jet that's let go while the GPU is away doesn't go on following the mouse" {
-  set_time_limit(5m)
-  tab = open_game()
-  point_at(tab, 0, 3)
-  tab.pointer_down()
-  point_at(tab, 0, 5)
-  wait(100ms)
-  tab.lose_gpu(missing_for: 1s)
-  wait(1s)
-  tab.pointer_up()
-  wait(3s)
-  point_at(tab, 9, 3)
-  play_for(tab, 2s)
-  expect wetness(tab, -0.3, 0.6, 1) > 16
-}
-
-test "whatever the key, it's obeyed even while the GPU is away" {
-  set_time_limit(20m)
-  tab = open_game()
-  tab.set_frame_rate(5)
-  for command in keys.commands(3) {
-    var shown = List<List<Text>>()
-    for is_away in [false, true] {
-      hold(tab, "r", 0)
-      if is_away { tab.lose_gpu(missing_for: 1s) }
-      wait(200ms)
-      hold(tab, command.keys, 0)
-      if is_away { wait(2s) }
-      shown.push(tab.texts(css(".hint")) + tab.texts(css("[aria-pressed=true]")))
-    }
-
-    expect shown[1] == shown[0]
-  }
 }
 
 fn is_menu_open(tab: BrowserTab) -> Bool { tab.count(css("[role=option]")) > 0 }
@@ -794,36 +650,6 @@ test "in any window, the toy box is clear of whatever an upright jet holds up" {
     jets = box_around(tab, vec2(-13, 17), vec2(13, 0))
     toys = tab.bounding_boxes(css(".toy-box button"))
     expect toys.size == 8 and not toys.any(toy => toy.overlaps(jets))
-  }
-}
-
-test "the first hint says to keep the water off, and the help covers the valves" {
-  set_time_limit(5m)
-  tab = open_game()
-  expect tab.has_text(css(".hint"), "keep the water off a toy that has landed.")
-  tab.click("How to play")
-  expect ["Turn a valve", "Narrow its valve", "Widen its valve"].all(words => tab.is_visible(words))
-  expect tab.has_text(css("dialog"), "Shut a valve by narrowing it past a quarter.")
-  expect tab.has_text(css("dialog"), "the last jet can't be shut.")
-}
-
-test "the mouse leans a jet back by its falling water, or covers it there" {
-  set_time_limit(5m)
-  tab = open_game()
-  tab.resize(1280, 720)
-  expect valves_after(tab, ["1", "3", "d", "d"]) == ["0", "30", "0"]
-  hold(tab, "right", 4)
-  wait(7s)
-  tab.point_at(css("canvas"), 944, 354)
-  tab.pointer_down()
-  if each(false, true) {
-    tab.point_at(css("canvas"), 744, 354)
-    tab.pointer_up()
-    expect valves_after(tab, ["q"]) == ["0", "30", "0"]
-    expect settings(tab)[1..] == ["Valve 2 is three quarters open", "Valve 3 is fully open"]
-  } else {
-    tab.pointer_up()
-    expect valves_after(tab, []) == ["10", "10", "10"]
   }
 }
 

@@ -26,7 +26,7 @@ pub fn open_game(phone: (Int, Int)? = none) -> BrowserTab {
 // The game obeys an order, and shows what came of it, in its next frame.
 pub fn next_frame() { wait(100ms) }
 
-// Working the page. Each of these ends by waiting for the page to show what it did.
+// Working the controls. Each of these ends by waiting for the page to show what it did.
 
 pub fn go_to(tab: BrowserTab, street: Size) {
   tab.click("Street")
@@ -71,9 +71,24 @@ pub fn clock(tab: BrowserTab) -> Text { tab.texts(css(".clock")).join(" ") }
 // What's said of each toy that has to be delivered.
 pub fn news(tab: BrowserTab) -> List<Text> { tab.texts(css(".parcels li")) }
 
-// The pixel that shows a place in the street, which is given in meters.
+// Places in the street, which are given in meters.
+
+// The pixel that shows a place.
 pub fn on_canvas(tab: BrowserTab, x: F32, y: F32) -> (F64, F64) {
   canvas = tab.bounding_box(css("canvas"))
   place = framing.to_window(F32(canvas.width) / F32(canvas.height), vec2(x, y))
   (F64(place.x) * canvas.width, F64(place.y) * canvas.height)
+}
+
+pub fn point_at(tab: BrowserTab, x: F32, y: F32) {
+  (across, down) = on_canvas(tab, x, y)
+  tab.point_at(css("canvas"), across, down)
+}
+
+// Drags the mouse sideways, three meters above the road.
+pub fn drag(tab: BrowserTab, from: F32, to: F32) {
+  point_at(tab, from, 3)
+  tab.pointer_down()
+  point_at(tab, to, 3)
+  tab.pointer_up()
 }
