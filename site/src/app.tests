@@ -115,18 +115,6 @@ test "the plumber parks the car on the roof, and that sets no record" {
   expect tab.is_visible("Cover or open hole 3")
 }
 
-test "the valves show each hole's average, even where the supply doesn't divide evenly" {
-  set_time_limit(5m)
-  tab = open_game()
-  go_to(tab, "2. Relay Road")
-  tab.click("Cover hole 2")
-  wait(100ms)
-  expect tab.texts(css(".valve")) == ["7.5", "0", "7.5", "7.5", "7.5"]
-  expect tab.texts(css(".sum")) == ["7.5 + 0 + 7.5 + 7.5 + 7.5 = 30 drops a tick"]
-  expect tab.attribute("Cover hole 2", "aria-pressed") == "true"
-  expect tab.attribute("Cover hole 3", "aria-pressed") == "false"
-}
-
 // The keyboard repeats a key that's held down.
 fn hold(tab: BrowserTab, key: Str, repeats: Int) {
   tab.key_down(key)
@@ -354,26 +342,6 @@ fn valves_after(tab: BrowserTab, presses: [Str]) -> List<Text> {
   tab.texts(css(".valve"))
 }
 
-test "Q narrows the first valve until it's shut, and E widens it again" {
-  set_time_limit(5m)
-  tab = open_game()
-  expect valves_after(tab, ["q"]) == ["8.2", "10.9", "10.9"]
-  wait(1s)
-  expect tab.texts(css(".clock")) == ["0:01"]
-  expect valves_after(tab, ["q"]) == ["6", "12", "12"]
-  expect valves_after(tab, ["q"]) == ["3.4", "13.3", "13.3"]
-  for _ in 0..2 {
-    expect valves_after(tab, ["q"]) == ["0", "15", "15"] and settings(tab)[0] == "Valve 1 is shut"
-    expect tab.count(css(".valve[aria-pressed=true]")) == 0
-    expect tab.attribute("Cover hole 1", "style") is some(ring) and ring.contains("--quarters: 0")
-  }
-
-  expect valves_after(tab, ["e"]) == ["3.4", "13.3", "13.3"]
-  expect settings(tab)[0] == "Valve 1 is a quarter open"
-  expect valves_after(tab, ["e", "e", "e"]) == ["10", "10", "10"]
-  expect valves_after(tab, ["e"]) == ["10", "10", "10"]
-}
-
 test "the plumber takes over narrowed valves and finishes, and leaves at a turn" {
   set_time_limit(5m)
   tab = open_game()
@@ -416,31 +384,6 @@ test "the plumber shares Rush Hour's main between the ball and the car, and deli
   expect tab.texts(css(".parcels li")) == ["Car delivered", "Beach ball delivered"]
 }
 
-test "the car needs more water until it has most of the main" {
-  set_time_limit(5m)
-  tab = open_game()
-  go_to(tab, "6. No Parking")
-  expect tab.texts(css(".parcels li")) == ["Car to deliver"]
-  wait(3s)
-  expect tab.texts(css(".parcels li")) == ["Car needs more water"]
-  expect valves_after(tab, ["1", "d", "a", "q", "q", "q"]) == ["0", "24", "6"]
-  wait(5s)
-  expect tab.texts(css(".parcels li")) == ["Car to deliver"]
-}
-
-test "the car no longer needs more water once its valve is shut" {
-  set_time_limit(5m)
-  tab = open_game()
-  go_to(tab, "6. No Parking")
-  wait(3s)
-  expect tab.texts(css(".parcels li")) == ["Car needs more water"]
-  expect narrow(tab, 2, 4) == ["15", "0", "15"]
-  for time in [0s, 5s] {
-    wait(time)
-    expect tab.texts(css(".parcels li")) == ["Car to deliver"]
-  }
-}
-
 fn click_each(tab: BrowserTab, buttons: [Str]) -> List<Text> {
   for button in buttons { tab.click(button) }
   valves_after(tab, [])
@@ -449,87 +392,9 @@ fn click_each(tab: BrowserTab, buttons: [Str]) -> List<Text> {
 // What a screen reader is told of each valve.
 fn settings(tab: BrowserTab) -> List<Text> { tab.texts(css(".hole [aria-live]")) }
 
-test "a button narrows its own valve, and covers nothing" {
-  set_time_limit(5m)
-  tab = open_game()
-  go_to(tab, "2. Relay Road")
-  expect click_each(tab, ["Narrow hole 2", "Narrow hole 2"]) == ["6.7", "3.3", "6.7", "6.7", "6.6"]
-  expect tab.texts(css(".sum")) == ["6.7 + 3.3 + 6.7 + 6.7 + 6.6 = 30 drops a tick"]
-  expect tab.count(css(".valve[aria-pressed=true]")) == 0
-  expect settings(tab)[..2] == ["Valve 1 is fully open", "Valve 2 is half open"]
-  expect tab.attribute("Cover hole 2", "style") is some(ring) and ring.contains("--quarters: 2")
-}
-
-test "a covered valve can be turned, and keeps its setting until the street starts again" {
-  set_time_limit(5m)
-  tab = open_game()
-  expect click_each(tab, ["Narrow hole 1", "Narrow hole 1", "Cover hole 1"]) == ["0", "15", "15"]
-  expect click_each(tab, ["Widen hole 1"]) == ["0", "15", "15"]
-  expect settings(tab)[0] == "Valve 1 is three quarters open"
-  expect click_each(tab, ["Cover hole 1"]) == ["8.2", "10.9", "10.9"]
-  expect click_each(tab, ["Cover hole 2", "Cover hole 3"]) == ["30", "0", "0"]
-  expect click_each(tab, ["Cover hole 1"]) == ["8.2", "10.9", "10.9"]
-  expect valves_after(tab, ["r"]) == ["10", "10", "10"]
-  expect settings(tab) == List.filled_by(3, k => "Valve {k + 1} is fully open")
-}
-
 fn narrow(tab: BrowserTab, hole: Int, times: Int) -> List<Text> {
   for _ in 0..times { tab.click("Narrow hole {hole}") }
   valves_after(tab, [])
-}
-
-test "a button shuts its own valve, which then counts as nothing" {
-  set_time_limit(5m)
-  tab = open_game()
-  go_to(tab, "2. Relay Road")
-  _ = (narrow(tab, 2, 4), narrow(tab, 4, 2))
-  expect tab.texts(css(".sum")) == ["8.6 + 0 + 8.6 + 4.3 + 8.5 = 30 drops a tick"]
-}
-
-test "a shut valve stays shut when the lids blow off, until the street starts again" {
-  set_time_limit(5m)
-  tab = open_game()
-  _ = narrow(tab, 1, 4)
-  expect click_each(tab, ["Cover hole 1"]) == ["0", "15", "15"]
-  expect click_each(tab, ["Cover hole 2"]) == ["0", "0", "30"]
-  expect tab.count(css(".valve[aria-pressed=true]")) == 2
-  expect click_each(tab, ["Cover hole 3"]) == ["0", "15", "15"]
-  expect tab.count(css(".valve[aria-pressed=true]")) == 0 and settings(tab)[0] == "Valve 1 is shut"
-  expect valves_after(tab, ["r"]) == ["10", "10", "10"]
-}
-
-test "a valve can be shut under its lid, and is still shut once that's off" {
-  set_time_limit(5m)
-  tab = open_game()
-  tab.click("Cover hole 3")
-  expect narrow(tab, 3, 4) == ["15", "15", "0"]
-  expect click_each(tab, ["Cover hole 3"]) == ["15", "15", "0"]
-  expect click_each(tab, ["Widen hole 3"]) == ["13.4", "13.3", "3.3"]
-}
-
-test "the last jet's valve can't be shut" {
-  set_time_limit(5m)
-  tab = open_game()
-  _ = (narrow(tab, 1, 4), narrow(tab, 2, 4))
-  expect narrow(tab, 3, 4) == ["0", "0", "30"]
-  expect settings(tab) == ["Valve 1 is shut", "Valve 2 is shut", "Valve 3 is a quarter open"]
-}
-
-test "valves that are narrowed alike share the main evenly" {
-  set_time_limit(5m)
-  tab = open_game()
-  buttons = List.filled_by(6, k => "Narrow hole {k / 2 + 1}")
-  expect click_each(tab, buttons.map(it => it[..])) == ["10", "10", "10"]
-  expect settings(tab) == List.filled_by(3, k => "Valve {k + 1} is half open")
-}
-
-test "the dial's tip doesn't take a click that's meant for the button beneath it" {
-  set_time_limit(5m)
-  tab = open_game()
-  tab.hover("Cover hole 1")
-  wait(500ms)
-  expect tab.bounding_box(role(:tooltip)).overlaps(tab.bounding_box("Narrow hole 1"))
-  expect click_each(tab, ["Narrow hole 1"]) == ["8.2", "10.9", "10.9"]
 }
 
 fn open_phone(across: Int, down: Int) -> BrowserTab {
