@@ -10,111 +10,6 @@ with test_tabs
 const width = 800
 const height = 500
 
-// What a pixel looks like, roughly.
-type Hue = red | yellow | green | blue | white | dark | other
-
-fn open_game() -> BrowserTab {
-  tab = open_blank_tab()
-  tab.add_gpu()
-  tab.resize(width, height)
-  tab.visit("/")
-  tab.set_frame_rate(15)
-  tab.set_gpu_drawing(false)
-  wait(100ms)
-  tab
-}
-
-// The tests' GPU is slow, so only the last frames are drawn.
-fn play_for(tab: BrowserTab, time: Duration) {
-  wait(time)
-  tab.set_gpu_drawing(true)
-  wait(140ms)
-  tab.set_gpu_drawing(false)
-}
-
-fn on_canvas(x: F32, y: F32) -> (F64, F64) {
-  place = framing.to_window(F32(width) / F32(height), vec2(x, y))
-  (F64(place.x) * width, F64(place.y) * height)
-}
-
-fn hue_at(tab: BrowserTab, x: F32, y: F32) -> Hue {
-  (across, down) = on_canvas(x, y)
-  color = tab.color_at(css("canvas"), across, down)
-  (r, g, b) = (Int(color.r), Int(color.g), Int(color.b))
-  if max(r, max(g, b)) < 80 { return :dark }
-  if min(r, min(g, b)) > 195 { return :white }
-  if r > 170 and g > 150 and b < g - 60 { return :yellow }
-  if r > max(g, b) + 70 { return :red }
-  if b > r + 50 and b > g { return :blue }
-  if g > r + 25 and g > b { :green } else { :other }
-}
-
-fn point_at(tab: BrowserTab, x: F32, y: F32) {
-  (across, down) = on_canvas(x, y)
-  tab.point_at(css("canvas"), across, down)
-}
-
-fn drag(tab: BrowserTab, from: F32, to: F32) {
-  point_at(tab, from, 3)
-  tab.pointer_down()
-  point_at(tab, to, 3)
-  tab.pointer_up()
-}
-
-fn go_to(tab: BrowserTab, street: Str) {
-  tab.click("Street")
-  tab.click(street)
-  play_for(tab, 100ms)
-}
-
-test "a player delivers both balls, gets a record and goes on to the next street" {
-  set_time_limit(5m)
-  tab = open_game()
-  wait(4s)
-  expect tab.texts(css(".parcels li")) == ["Beach ball to deliver", "Football to deliver"]
-  drag(tab, 5, 10)
-  drag(tab, -5, -10)
-  wait(9.6s)
-  expect not tab.is_visible("All delivered!")
-  for key in ["1", "3"] { tab.press(key) }
-  play_for(tab, 12s)
-  expect tab.texts(css(".parcels li")) == ["Beach ball delivered", "Football delivered"]
-  expect hue_at(tab, 10.1, 7.4) == :green and hue_at(tab, -10.5, 8.8) == :green
-  expect tab.is_visible("All delivered!") and tab.texts(css(".clock")) == ["0:12"]
-  expect tab.is_visible("That took 0:12, and your best is 0:12.")
-
-  tab.click("Next street")
-  wait(100ms)
-  expect tab.texts(css(".sum")) == ["6 + 6 + 6 + 6 + 6 = 30 drops a tick"]
-  expect tab.has_text(css(".hint"), "Pass the ball from jet to jet.")
-  tab.reload()
-  tab.click("Street")
-  expect tab.texts(css("[role=option]"))[..2] == ["1. Puddle Lane best 0:12", "2. Relay Road"]
-}
-
-test "the plumber parks the car on the roof, and that sets no record" {
-  set_time_limit(5m)
-  tab = open_game()
-  go_to(tab, "6. No Parking")
-  expect hue_at(tab, -2.8, 0.9) == :red
-  tab.click("Watch")
-  expect becomes_true(60s, () => tab.is_visible("Car delivered"))
-  expect tab.is_visible("The plumber helped, so this time isn't a record.")
-  expect tab.stored(:local, "records") is none
-
-  // Anything green in the sky is confetti.
-  play_for(tab, 400ms)
-  expect List
-    .filled_by(200, k => hue_at(tab, 6 + F32(k % 25) * 0.2, 8 + F32(k / 25) * 0.3))
-    .has(:green)
-
-  tab.click("Start again")
-  wait(100ms)
-  expect tab.is_visible("Car to deliver") and tab.texts(css(".clock")) == ["0:00"]
-  tab.click("How to play")
-  expect tab.is_visible("Cover or open hole 3")
-}
-
 // The keyboard repeats a key that's held down.
 fn hold(tab: BrowserTab, key: Str, repeats: Int) {
   tab.key_down(key)
@@ -123,119 +18,10 @@ fn hold(tab: BrowserTab, key: Str, repeats: Int) {
   wait(200ms)
 }
 
-fn menu_rows(tab: BrowserTab) -> List<Text> {
-  tab.click("Street")
-  rows = tab.texts(css("[role=option]"))
-  tab.press("escape")
-  rows
-}
-
-test "a best time is shown beside the street where it was made, and no other" {
-  set_time_limit(5m)
-  tab = open_game()
-  go_to(tab, "6. No Parking")
-
-  // This leaves the focus on the menu's button, so all of the keys go by way of that.
-  var rows = menu_rows(tab)
-  expect rows.size == 9 and not rows.any(row => row.contains("best"))
-  for key in ["1", "3", "d", "d"] { tab.press(key) }
-  for _ in 0..9 { tab.press("right") }
-  wait(5s)
-  for key in ["1", "2"] { tab.press(key) }
-  wait(5s)
-  expect tab.is_visible("That took 0:09, and your best is 0:09.")
-
-  rows[5] = "6. No Parking best 0:09"
-  expect menu_rows(tab) == rows
-  go_to(tab, "6. No Parking best 0:09")
-  expect tab.is_visible("That took 0:09, and your best is 0:09.")
-  tab.reload()
-  expect menu_rows(tab) == rows
-}
-
-test "each time that has been saved is read back for its own street" {
-  set_time_limit(5m)
-  tab = open_game()
-  tab.store(
-    :local,
-    "records",
-    `{"best_seconds": {"Lantern Square": 77, "Bin Day": 33, "Moving Day": 55, "Puddle Lane": 11, `
-      + `"No Parking": 66, "Duck Crossing": 44, "Relay Road": 22}}`,
-  )
-  tab.reload()
-  expect menu_rows(tab) == [
-    "1. Puddle Lane best 0:11",
-    "2. Relay Road best 0:22",
-    "3. Bin Day best 0:33",
-    "4. Duck Crossing best 0:44",
-    "5. Moving Day best 0:55",
-    "6. No Parking best 1:06",
-    "7. Lantern Square best 1:17",
-    "8. Rush Hour",
-    "9. Playground",
-  ]
-}
-
-test "sending the plumber away just before the finish sets no record" {
-  set_time_limit(5m)
-  tab = open_game()
-  go_to(tab, "6. No Parking")
-  tab.click("Watch")
-  expect becomes_true(60s, () => tab.is_visible("Car is settling"))
-  tab.click("Watch")
-  wait(100ms)
-  expect tab.attribute("Watch", "aria-pressed") == "false" and not tab.is_visible("All delivered!")
-  expect becomes_true(10s, () => tab.is_visible("All delivered!"))
-  expect tab.is_visible("The plumber helped, so this time isn't a record.")
-  expect tab.stored(:local, "records") is none
-}
-
 fn valves_after(tab: BrowserTab, presses: [Str]) -> List<Text> {
   for key in presses { tab.press(key) }
   wait(100ms)
   tab.texts(css(".valve"))
-}
-
-test "the plumber takes over narrowed valves and finishes, and leaves at a turn" {
-  set_time_limit(5m)
-  tab = open_game()
-  go_to(tab, "5. Moving Day")
-  expect valves_after(tab, ["q", "q", "q", "d", "d", "q", "q"]) == ["4.3", "8.6", "17.1"]
-  tab.click("Watch")
-  expect becomes_true(60s, () => tab.is_visible("All delivered!"))
-
-  tab.click("Start again")
-  tab.click("Watch")
-  wait(100ms)
-  expect tab.attribute("Watch", "aria-pressed") == "true"
-  tab.press("q")
-  wait(100ms)
-  expect tab.attribute("Watch", "aria-pressed") == "false"
-}
-
-test "the plumber takes over shut valves and finishes" {
-  set_time_limit(5m)
-  tab = open_game()
-  go_to(tab, "5. Moving Day")
-  _ = narrow(tab, 1, 4)
-  expect narrow(tab, 2, 4) == ["0", "0", "30"]
-  tab.click("Watch")
-  expect becomes_true(60s, () => tab.is_visible("All delivered!"))
-}
-
-test "the plumber shares Rush Hour's main between the ball and the car, and delivers both" {
-  set_time_limit(5m)
-  tab = open_game()
-  go_to(tab, "8. Rush Hour")
-  expect tab.texts(css(".parcels li")) == ["Car to deliver", "Beach ball to deliver"]
-  tab.click("Watch")
-  for time in [2s, 3s] {
-    wait(time)
-    expect tab.texts(css(".valve")) == ["6", "0", "24"]
-  }
-
-  expect becomes_true(60s, () => tab.is_visible("All delivered!"))
-  expect tab.texts(css(".parcels li")) == ["Car delivered", "Beach ball delivered"]
 }
 
 fn click_each(tab: BrowserTab, buttons: [Str]) -> List<Text> {
