@@ -3,7 +3,7 @@ import test_tabs { BrowserTab, becomes_true, css, wait }
 import ../game/streets { playground }
 import ./helpers {
   click_each, go_to, narrow, next_frame, on_canvas, open_game, press_each, settings, sideways_phone,
-  upright_phone, valves,
+  touch, upright_phone, valves,
 }
 
 with test_tabs
@@ -31,11 +31,6 @@ test "either way up, a finger works just the control that it's on, for all six h
       expect after_touching(tab, "Cover hole {k + 1}") == (said, lids)
     }
   }
-}
-
-fn touch(tab: BrowserTab, button: Str, finger: Int) {
-  box = tab.bounding_box(button)
-  tab.finger_down(button, box.width / 2, box.height / 2, finger: finger)
 }
 
 fn touch_street(tab: BrowserTab, x: F32, y: F32, finger: Int) {

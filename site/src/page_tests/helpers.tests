@@ -26,7 +26,7 @@ pub fn open_game(phone: (Int, Int)? = none) -> BrowserTab {
 // The game obeys an order, and shows what came of it, in its next frame.
 pub fn next_frame() { wait(100ms) }
 
-// Working the controls. Each of these ends by waiting for the page to show what it did.
+// Working the controls. Each whole action ends by waiting for the page to show what it did.
 
 pub fn go_to(tab: BrowserTab, street: Size) {
   tab.click("Street")
@@ -56,6 +56,12 @@ pub fn click_each(tab: BrowserTab, buttons: [Str]) {
 pub fn narrow(tab: BrowserTab, hole: Int, quarters: Int) {
   for _ in 0..quarters { tab.click("Narrow hole {hole}") }
   next_frame()
+}
+
+// Puts a finger on the middle of a button, and keeps it there, so there's nothing to wait for yet.
+pub fn touch(tab: BrowserTab, button: Str, finger: Int) {
+  box = tab.bounding_box(button)
+  tab.finger_down(button, box.width / 2, box.height / 2, finger: finger)
 }
 
 // Reading the page. None of these lets any time pass.
