@@ -1,7 +1,9 @@
 // Which times are saved, and where they're shown.
 import test_tabs { BrowserTab, becomes_true, css, wait }
 import ../game/streets { no_parking }
-import ./helpers { click_each, clock, drag, go_to, news, open_game }
+import ./helpers {
+  click_each, clock, drag, go_to, is_plumber_on, news, next_frame, open_game, press_each,
+}
 import ./pixels { hue_at, play_for }
 
 with test_tabs
@@ -64,6 +66,38 @@ test "a best time is shown beside the street where it was made, and no other" {
   expect tab.is_visible("That took 0:09, and your best is 0:09.")
   tab.reload()
   expect menu_rows(tab) == rows
+}
+
+test "a slower finish leaves the best time, and so does calling the plumber after it" {
+  set_time_limit(5m)
+  tab = open_game()
+  tab.store(:local, "records", `{"best_seconds": {"No Parking": 5}}`)
+  go_to(tab, no_parking)
+  park_the_car(tab)
+  expect tab.is_visible("That took 0:09, and your best is 0:05.")
+  press_each(tab, ["w"])
+  expect tab.is_visible("That took 0:09, and your best is 0:05.")
+
+  wait(6s)
+  expect is_plumber_on(tab, "7. Lantern Square")
+  tab.reload()
+  expect menu_rows(tab).filter(row => row.contains("best")) == ["6. No Parking best 0:05"]
+}
+
+test "best times that can't be read count as none, and the next finish is saved over them" {
+  set_time_limit(5m)
+  tab = open_game()
+  tab.store(:local, "records", "not json")
+  tab.reload()
+  next_frame()
+  rows = menu_rows(tab)
+  expect rows.size == 9 and not rows.any(row => row.contains("best"))
+
+  go_to(tab, no_parking)
+  park_the_car(tab)
+  expect tab.is_visible("That took 0:09, and your best is 0:09.")
+  tab.reload()
+  expect menu_rows(tab).filter(row => row.contains("best")) == ["6. No Parking best 0:09"]
 }
 
 test "each time that has been saved is read back for its own street" {

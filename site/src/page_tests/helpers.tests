@@ -77,6 +77,11 @@ pub fn clock(tab: BrowserTab) -> Text { tab.texts(css(".clock")).join(" ") }
 // What's said of each toy that has to be delivered.
 pub fn news(tab: BrowserTab) -> List<Text> { tab.texts(css(".parcels li")) }
 
+pub fn is_plumber_on(tab: BrowserTab, street: Str) -> Bool {
+  tab.has_text("Street", street)
+    and tab.is_visible("The plumber is at work. Touch a jet to take over.")
+}
+
 // Places in the street, which are given in meters.
 
 // The pixel that shows a place.

@@ -1,10 +1,22 @@
-// Holding keys down, and How to play, which lists them.
-import test_tabs { css }
+// Pressing and holding keys, and How to play, which lists them.
+import test_tabs { css, wait }
 import ../views/keys
-import ./helpers { hold, open_game, valves }
+import ./helpers { click_each, clock, hold, open_game, press_each, valves }
 import ./pixels { play_for, wetness }
 
 with test_tabs
+
+test "the choice of jet comes around to the first, and calling the plumber forgets it" {
+  set_time_limit(5m)
+  tab = open_game()
+  press_each(tab, ["d", "d", "d", "d", "q"])
+  expect valves(tab) == ["8.2", "10.9", "10.9"]
+
+  click_each(tab, ["Start again"])
+  expect valves(tab) == ["10", "10", "10"]
+  press_each(tab, ["d", "d", "d", "w", "w", "q"])
+  expect valves(tab) == ["8.2", "10.9", "10.9"]
+}
 
 test "holding a hole's key leaves it covered, and holding an arrow goes on leaning a jet" {
   set_time_limit(5m)
@@ -51,4 +63,15 @@ test "the help opens at its top, even in a window that's too short for it" {
   tab = open_game()
   tab.click("How to play")
   expect tab.bounding_box(css("dialog h2")).y > 0
+}
+
+test "the game takes no keys while the help is open, and takes them again once it's closed" {
+  set_time_limit(5m)
+  tab = open_game()
+  tab.click("How to play")
+  press_each(tab, ["1", "q", "w", "escape"])
+  wait(1.5s)
+  expect valves(tab) == ["10", "10", "10"] and clock(tab) == "0:00"
+  press_each(tab, ["1"])
+  expect valves(tab) == ["0", "15", "15"]
 }

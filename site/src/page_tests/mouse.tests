@@ -1,6 +1,8 @@
 // What the mouse does to the jets. game/hands.tests has more on which hole a press takes.
 import test_tabs { css, wait }
-import ./helpers { click_each, drag, hold, next_frame, open_game, press_each, settings, valves }
+import ./helpers {
+  click_each, clock, drag, hold, next_frame, open_game, point_at, press_each, settings, valves,
+}
 import ./pixels { hue_at, play_for, shows_beach_ball, wetness }
 
 with test_tabs
@@ -56,5 +58,17 @@ test "the mouse leans a jet back by its falling water, or covers it there" {
     tab.pointer_up()
     next_frame()
     expect valves(tab) == ["10", "10", "10"]
+  }
+}
+
+test "a right click works no jet or valve, and doesn't start the clock" {
+  set_time_limit(5m)
+  tab = open_game()
+  wait(1s)
+  point_at(tab, 0, 3)
+  for target in [css("canvas"), "Narrow hole 1"] {
+    tab.right_click(target)
+    wait(1.5s)
+    expect valves(tab) == ["10", "10", "10"] and clock(tab) == "0:00"
   }
 }

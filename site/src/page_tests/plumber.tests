@@ -1,7 +1,9 @@
 // Watch, which hands the street to the plumber.
 import test_tabs { becomes_true, wait }
 import ../game/streets { moving_day, no_parking, rush_hour }
-import ./helpers { click_each, clock, go_to, narrow, news, open_game, press_each, valves }
+import ./helpers {
+  click_each, clock, go_to, is_plumber_on, narrow, news, next_frame, open_game, press_each, valves,
+}
 import ./pixels { hue_at, play_for }
 
 with test_tabs
@@ -68,4 +70,22 @@ test "the plumber shares Rush Hour's main between the ball and the car, and deli
 
   expect becomes_true(60s, () => tab.is_visible("All delivered!"))
   expect news(tab) == ["Car delivered", "Beach ball delivered"]
+}
+
+test "after the last street the plumber goes back to the first, but Next street is the playground" {
+  set_time_limit(10m)
+  tab = open_game()
+  go_to(tab, rush_hour)
+  tab.click("Watch")
+  expect becomes_true(60s, () => tab.is_visible("All delivered!"))
+  if each(false, true) {
+    wait(5.5s)
+    expect is_plumber_on(tab, "1. Puddle Lane")
+  } else {
+    tab.tap("Next street")
+    next_frame()
+    expect tab.has_text("Street", "9. Playground")
+    expect tab.attribute("Watch", "aria-pressed") == "false"
+    expect valves(tab) == ["10", "0", "10", "0", "10", "0"]
+  }
 }
