@@ -264,7 +264,9 @@ test "letting go of a pointer that held no jet doesn't start the clock, or stop 
 }
 
 // Anything that the page can send, including a key that was meant for a street with more holes.
-fn any_order(edit dice: random.Rng) -> Order {
+// `fingerprint_with_valves`, in recordings.tests, was recorded with just these throws of the dice,
+// so any edit here spoils it. To try a new order at random, write another function that calls this.
+pub fn any_order(edit dice: random.Rng) -> Order {
   (id, way) = (dice.below(3), dice.below(2) * 2 - 1)
   at = vec2(F32(dice.float()) * 120 - 60, F32(dice.float()) * 80 - 20)
   match dice.below(76) {
@@ -300,86 +302,6 @@ test "whatever the page sends, the session goes on, with its toys in the street"
   }
 }
 
-// Plays a street for 20 seconds without turning a valve, and boils every drop and toy of every tick
-// down to one number.
-fn fingerprint(street: Size) -> u32 {
-  var session = Session(street), dice = random.new(1), print: u32 = 0
-  for tick in 0..20 * 60 {
-    if tick % 90 == 89 {
-      session.obey(:move(:toggle(dice.below(session.world.street.holes.size))))
-      session.obey(:move(:choose(1)))
-      for _ in 0..3 { session.obey(:move(:lean(dice.below(3) - 1))) }
-    }
-
-    session.step()
-    print = with_places(print, session.world)
-  }
-
-  print
-}
-
-fn with_places(take print: u32, world: World) -> u32 {
-  for at in world.drops.map(drop => drop.at) + world.bodies.map(body => body.at) {
-    print = (print *% 31 +% at.x.bits()) *% 31 +% at.y.bits()
-  }
-
-  print
-}
-
-// These numbers were taken from the game as it was before it had valves.
-test fingerprint {
-  puddle_lane    => 451609492
-  relay_road     => 693405274
-  bin_day        => 195752801
-  duck_crossing  => 595124958
-  moving_day     => 1224581483
-  no_parking     => 3362357339
-  lantern_square => 1331655926
-  playground     => 3618925844
-}
-
-// The same for 20 seconds of any orders that stay on one street and take no valve past a quarter.
-// The plumber has the last five.
-fn fingerprint_with_valves(street: Size) -> u32 {
-  var session = Session(street), dice = random.new(u64(street)), print: u32 = 0
-  for tick in 0..20 * 60 {
-    if tick < 15 * 60 and tick % 6 == 0 {
-      order = any_order(edit dice)
-      if is_recorded(session, order) { session.obey(order) }
-    }
-
-    if tick == 15 * 60 and street != playground { session.obey(:toggle_plumber) }
-    session.step()
-    print = with_places(print, session.world)
-  }
-
-  print
-}
-
-// Whether an order leaves the run with the player, and narrows no valve past a quarter.
-fn is_recorded(session: Session, order: Order) -> Bool {
-  settings = session.world.fountains.main.settings
-  match order {
-    :open(_) | :restart | :toggle_plumber => false
-    :move(:turn(hole, -1)) => settings.get(hole) != 1
-    :move(:turn_chosen(-1)) => settings[session.hands.chosen else 0] != 1
-    else => true
-  }
-}
-
-// These numbers were taken from the game as it was before a valve could be shut.
-test fingerprint_with_valves {
-  puddle_lane    => 1004170348
-  relay_road     => 2337624074
-  bin_day        => 410151819
-  duck_crossing  => 314326066
-  moving_day     => 2722705877
-  no_parking     => 1203638132
-  lantern_square => 1632744452
-  rush_hour      => 2358588661
-  playground     => 2836984626
-}
-
 test "a duck that a jet holds against a wall isn't called stuck, and comes off it with no jump" {
   set_time_limit(120s)
   var session = Session(duck_crossing), ticks_on_wall = 0
@@ -402,7 +324,9 @@ fn after(take session: Session, moves: [Move]) -> Session {
   session
 }
 
-fn tapped(session: Session, at: Vec2) -> Session { after(session, [:press(1, at), :release(1)]) }
+pub fn tapped(session: Session, at: Vec2) -> Session {
+  after(session, [:press(1, at), :release(1)])
+}
 
 fn dragged(session: Session, from: Vec2, by: F32) -> Session {
   after(session, [:press(1, from), :point(1, from + vec2(by, 0)), :release(1)])
@@ -431,8 +355,9 @@ test "a tap on a lid opens it, even with another jet's water falling on it" {
 }
 
 // A street whose holes have been worked at random, and whose last jet to be leaned may still be
-// swinging.
-fn worked_at_random(street: Size, seed: Int) -> Session {
+// swinging. `fingerprint_of_dry_taps`, in recordings.tests, was recorded on just these streets, so
+// any edit here spoils it.
+pub fn worked_at_random(street: Size, seed: Int) -> Session {
   var session = Session(street), dice = random.new(u64(seed * 10 + street))
   for ticks in [240, dice.below(120)] {
     for hole in 0..session.world.street.holes.size {
@@ -510,35 +435,6 @@ test "spray takes no press from a lid or a jet that's within reach" {
     expect spray.any(drop => drop.phase == :spray)
     for k in 0..spray.size by 5 { expect works_only(session, spray[k].at, hole) }
   }
-}
-
-// Taps all over a street, wherever no drop is within a meter, and boils down which hole each tap
-// chooses and whether it moves a lid.
-fn fingerprint_of_dry_taps(street: Size) -> u32 {
-  session = worked_at_random(street, 0)
-  var print: u32 = 0
-  for k in 0..40 * 24 {
-    at = vec2(F32(k % 40) - 19.6, F32(k / 40) - 4.7)
-    if session.world.drops.any(drop => (drop.at - at).length() < 1) { continue }
-    next = tapped(session, at)
-    has_moved_a_lid = next.world.fountains.main != session.world.fountains.main
-    print = print *% 31 +% u32((next.hands.chosen else 6) * 2 + if has_moved_a_lid { 1 } else { 0 })
-  }
-
-  print
-}
-
-// These numbers were taken from the game as it was before falling water took a press.
-test fingerprint_of_dry_taps {
-  puddle_lane    => 3177395383
-  relay_road     => 3205910289
-  bin_day        => 3253857015
-  duck_crossing  => 1911945550
-  moving_day     => 1600858766
-  no_parking     => 4143706321
-  lantern_square => 3251204700
-  rush_hour      => 3183281816
-  playground     => 2083556739
 }
 
 test "water that's still in the air takes no tap once its hole has no jet" {
