@@ -7,7 +7,8 @@
 // function, or moving a street, spoils a recording even though the game plays the same.
 import random
 import shading { vec2 }
-import ./session { Order, Session, any_order, tapped, worked_at_random }
+import ./hands { tapped }
+import ./session { Order, Session, any_order, worked_at_random }
 import ./streets {
   bin_day, duck_crossing, lantern_square, moving_day, no_parking, playground, puddle_lane,
   relay_road, rush_hour,
