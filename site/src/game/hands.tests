@@ -70,6 +70,29 @@ test "a tap high over a shut hole finds no jet there" {
   expect lids(tapped(after(dry_street(), [:turn(1, -4)]), vec2(0, 8))) == [false, false, false]
 }
 
+test "a tap's reach is measured as the pointer lifts, but one on water needs none" {
+  shut = after(dry_street(), [:turn(1, -4)])
+  press = Move.press(1, vec2(0, 8))
+  expect lids(after(dry_street(), [press, :turn(1, -4), :release(1)])) == [false, false, false]
+  expect lids(after(shut, [press, :turn(1, 4), :release(1)])) == [false, true, false]
+
+  var wet = dry_street()
+  run_for(edit wet, 2)
+  expect lids(after(wet, [press, :turn(1, -4), :release(1)])) == [false, true, false]
+}
+
+test "a drag that comes back almost to where it began stands the jet upright, and isn't a tap" {
+  var session = Session(puddle_lane)
+  run_for(edit session, 5)
+  far = after(session, [:press(1, vec2(0, 4)), :point(1, vec2(3, 4))])
+  expect aims(far)[1] > 0.1
+
+  upright = after(far, [:point(1, vec2(0.2, 4)), :release(1)])
+  expect aims(upright) == [0, 0, 0] and not lids(upright).has(true)
+  leaning = after(far, [:point(1, vec2(0.35, 4)), :release(1)])
+  expect 0 < aims(leaning)[1] < 0.03 and not lids(leaning).has(true)
+}
+
 test "two fingers lean two jets at once, and cover neither" {
   session = after(dry_street(), [
     :press(1, vec2(-5, 4)), :press(2, vec2(5, 4)), :point(1, vec2(-8, 4)), :point(2, vec2(6.5, 9)),

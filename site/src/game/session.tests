@@ -206,6 +206,23 @@ test "toys can be dropped only into the playground, which holds ten and is never
   expect session.status().street == puddle_lane and session.status().is_watching
 }
 
+test "once the playground is full, each new toy takes the oldest away" {
+  var session = Session(playground)
+  for count in 1..=8 {
+    session.obey(:drop_in(:football))
+    run_for(edit session, 1)
+    first_toys: List<Kind> = match count {
+      1..=6 => [:duck, :car, :beach_ball, :green_bin]
+      7 => [:car, :beach_ball, :green_bin]
+      else => [:beach_ball, :green_bin]
+    }
+
+    kinds = first_toys + List.filled(count, Kind.football)
+    expect session.world.bodies.map(body => body.kind) == kinds
+    expect session.world.toys.map(toy => toy.errand.kind) == kinds
+  }
+}
+
 test "the toy box drops nothing over a shut hole, whenever it's asked" {
   var session = Session(playground)
   for hole in [0, 2] { shut(edit session, hole) }
