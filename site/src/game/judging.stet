@@ -1,9 +1,6 @@
 // What becomes of each toy once it has moved. It may be delivered, swept along or put back.
 part of world
 
-// A toy that's been stuck somewhere for this long is put back on the road.
-const patience_ticks = 240
-
 // A jet that can't lift a toy may still make it hop this high.
 const highest_hop: F32 = 0.3
 
@@ -19,57 +16,42 @@ fn World.look_after(edit self, k: Size, drops_touching: Size, met: [Contact]) {
   claim (old self).is_judged(k, old @bodies[k], met, @toys[k])
   claim @gives_no_help(k, old @bodies[k], met)
 
-  @toys[k].drops_touching = drops_touching
-  seen = @sighting(k, met)
-  @toys[k].note(seen)
-  @toys[k].unlifted_ticks = if @sits_in_jet(k) { @toys[k].unlifted_ticks + 1 } else { 0 }
-
+  seen = @sighting(k, drops_touching, met)
   is_on_road = met.any(contact => @stands_on(k, :road, contact))
   drain = if is_on_road { gutter.drain_for(@street, @bodies[k].at.x) } else { none }
+  place = Whereabouts {
+    is_on_road_in_jet: @sits_in_jet(@bodies[k]),
+    looks_stuck: drain is none and @looks_stuck(k, seen, met),
+    is_aloft: not met.any(contact => contact.is_beneath(k)),
+  }
+
+  @toys[k].note(seen, place)
   if drain is some(x) { gutter.sweep(edit @bodies[k], x) }
-
-  is_stranded = drain is none and @is_lodged(k, seen, met)
-  @toys[k].stranded_ticks = if is_stranded { @toys[k].stranded_ticks + 1 } else { 0 }
-  if @toys[k].stranded_ticks >= patience_ticks { @put_back(k) }
+  if @toys[k].should_be_put_back() { @put_back(k) }
 }
 
-fn Toy.note(edit self, seen: Sighting) {
-  @delivery.watch(seen)
-  @ticks_delivered = if @delivery.is_done { @ticks_delivered + 1 } else { 0 }
-  @is_in_place = seen.is_in_place
-  @dry_ticks = if seen.drops_touching == 0 { @dry_ticks + 1 } else { 0 }
-}
-
-fn World.sighting(self, k: Size, met: [Contact]) -> Sighting {
+fn World.sighting(self, k: Size, drops_touching: Size, met: [Contact]) -> Sighting {
   roof = @toys[k].errand.roof
   Sighting {
     is_in_place: roof is some(own) and @street.houses[own].has_on_top(@bodies[k]),
     touches_roof: roof is some(own) and met.any(contact => @stands_on(k, :house(own), contact)),
     is_still: @bodies[k].is_still(),
     is_propped: met.any(contact => contact.props_up(k)) or @leans_on_wall(k, met),
-    drops_touching: @toys[k].drops_touching,
+    drops_touching,
   }
 }
 
 // Whether a toy is on the road in a jet, and not just under the spray from one.
-fn World.sits_in_jet(self, k: Size) -> Bool {
-  body = @bodies[k]
-  @toys[k].is_wet() and body.clearance() < highest_hop and @fountains.passes(body.at, body.reach)
+fn World.sits_in_jet(self, body: Body) -> Bool {
+  @fountains.passes(body.at, body.reach) and body.clearance() < highest_hop
 }
 
-// Whether a toy has stopped somewhere that it can't be delivered.
-fn World.is_lodged(self, k: Size, seen: Sighting, met: [Contact]) -> Bool {
-  if @toys[k].delivery.is_done or @bodies[k].velocity.length() > 0.5 { return false }
-  if @is_held_by_water(k, seen, met) { return false }
+// Whether a toy has stopped on another toy, or against any scenery without settling on its roof.
+fn World.looks_stuck(self, k: Size, seen: Sighting, met: [Contact]) -> Bool {
+  if @bodies[k].velocity.length() > 0.5 { return false }
   if met.any(contact => contact.carries(k)) { return @bodies[k].top_speed() < 0.1 }
   is_settling = seen.is_in_place and seen.touches_roof and not @leans_on_wall(k, met)
   not is_settling and met.any(contact => contact.body == k and contact.partner is :scenery(_))
-}
-
-// Whether the player may free a toy just by moving the water.
-fn World.is_held_by_water(self, k: Size, seen: Sighting, met: [Contact]) -> Bool {
-  is_on_own_roof = seen.is_in_place or seen.touches_roof
-  @toys[k].is_wet() and (is_on_own_roof or not met.any(contact => contact.is_beneath(k)))
 }
 
 // A toy that has a level footing to each side of its middle can touch a wall without needing it.

@@ -106,7 +106,7 @@ test "a car with one wheel on its roof and the other on a bin isn't delivered" {
   run_for(edit world, 3)
   expect world.bodies[0].top_speed() < 0.1
   expect world.toys[0].is_in_place and world.toys[0].dry_ticks > 90
-  expect world.sighting(0, contacts.find(world.bodies, world.scenery)).is_propped
+  expect world.sighting(0, 0, contacts.find(world.bodies, world.scenery)).is_propped
   expect not world.toys[0].delivery.is_done
 }
 
@@ -135,7 +135,7 @@ test "a toy isn't delivered until it would stay as it is without the others" {
 test "a toy with a stray one against its side stays on its roof, and counts once that has gone" {
   var world = on_the_wide_roof([tipped(:piano, 1, 0), tipped(:green_bin, -1, 0)], 0)
   run_for(edit world, 3)
-  expect world.toys[0].delivery.rested_ticks == 0 and world.toys[0].stranded_ticks == 0
+  expect world.toys[0].delivery.rested_ticks == 0 and world.toys[0].stuck_ticks == 0
   run_for(edit world, 3)
   expect world.toys[0].delivery.is_done and world.bodies[1].at.y < 1
 }
@@ -338,7 +338,7 @@ test "a duck that spray pins against the books isn't stuck for as long as that l
     met = contacts.find(world.bodies, world.scenery)
     if world.toys[0].is_wet() and world.leans_on_wall(0, met) { ticks_pinned += 1 }
     expect world.toys[0].is_in_place
-    expect not world.toys[0].is_wet() or world.toys[0].stranded_ticks == 0
+    expect not world.toys[0].is_wet() or world.toys[0].stuck_ticks == 0
   }
 
   expect ticks_pinned > 4 * 60
@@ -375,7 +375,7 @@ test "water spares no toy that's lying on the wrong roof, or on another toy" {
     world.add(Errand { kind: :piano, x: 1, roof: none }, Body.on_road(:piano, 1))
   }
 
-  while world.toys[0].stranded_ticks < 240 {
+  while world.toys[0].stuck_ticks < 240 {
     expect world.tick < 300
     dampen(edit world, 1)
     world.step()

@@ -6,7 +6,8 @@ import ./crowd { Person }
 import ./hands { Hands, Move }
 import ./plumber { Plumber }
 import ./streets
-import ./world { Toy, World }
+import ./toy { Stage }
+import ./world { World }
 
 // The plumber admires a finished street for this long, and then goes on to the next.
 const ticks_to_admire = 300
@@ -45,15 +46,6 @@ pub data Status {
 // `mean_tenths` is the hole's average share, in tenths of a drop.
 pub data Hole { x: F32, is_open: Bool, setting: Setting, mean_tenths: Int }
 pub data Parcel { kind: Kind, stage: Stage }
-
-pub table Stage | label: Str {
-  waiting       | "to deliver"
-  unlifted      | "needs more water"
-  stranded      | "is stuck, and will be put back"
-  splashed      | "is being splashed"
-  settling      | "is settling"
-  delivered     | "delivered"
-}
 
 pub fn Session.new(street: Size) -> Session {
   claim result.is_fresh()
@@ -172,18 +164,10 @@ pub fn Session.status(self) -> Status {
     }),
     parcels: @world.toys
       .filter(toy => toy.errand.roof is not none)
-      .map(toy => Parcel { kind: toy.errand.kind, stage: stage_of(toy) }),
+      .map(toy => Parcel { kind: toy.errand.kind, stage: toy.stage() }),
     seconds: @ticks_played / ticks_per_second,
     is_finished: @ticks_since_finish is not none,
     is_watching: @plumber is not none,
     was_helped: @was_helped,
   }
-}
-
-fn stage_of(toy: Toy) -> Stage {
-  if toy.delivery.is_done { return :delivered }
-  if toy.stranded_ticks > 60 { return :stranded }
-  if toy.unlifted_ticks >= 2 * ticks_per_second { return :unlifted }
-  if not toy.is_in_place { return :waiting }
-  if toy.is_wet() { :splashed } else { :settling }
 }

@@ -235,12 +235,6 @@ test "the toy box drops nothing over a shut hole, whenever it's asked" {
   }
 }
 
-test "the player is told why a toy on a roof doesn't count yet" {
-  toy = Session(puddle_lane).world.toys[0]
-  expect stage_of(Toy { ..toy, stranded_ticks: 100 }) == :stranded
-  expect stage_of(Toy { ..toy, is_in_place: true, dry_ticks: 5 }) == :splashed
-}
-
 test "a duck that a jet holds against a wall isn't called stuck, and comes off it with no jump" {
   set_time_limit(120s)
   var session = Session(duck_crossing), ticks_on_wall = 0
@@ -251,7 +245,7 @@ test "a duck that a jet holds against a wall isn't called stuck, and comes off i
     before = copy session.world.bodies[0].at
     session.step()
     at = session.world.bodies[0].at
-    expect first_stage(session) != :stranded and (at - before).length() < 0.5
+    expect first_stage(session) != :stuck and (at - before).length() < 0.5
     if at.x < -10.5 and at.y > 2.5 { ticks_on_wall += 1 }
   }
 

@@ -9,32 +9,19 @@ import ../physics/fountains { Fountains }
 import ../physics/kinds { Kind }
 import ../physics/solids { free_fall, height_and_climb }
 import ../physics/wash { wash_all }
-import ../rules/delivery { Delivery, Sighting }
+import ../rules/delivery { Sighting }
 import ../rules/water_main
 import ./gutter
 import ./streets { Errand, Street, half_length }
+import ./toy { Toy, Whereabouts }
 
 part judging, world_spec
 
-// A toy that's dry for a moment between two drops is still being splashed.
-const ticks_to_dry = 30
-
+// The playground holds this many toys.
 const most_toys = 10
 
 // What a block of the scenery is part of.
 type Surface = road | end_wall | house(Size)
-
-// All that's known of a toy besides its body. `unlifted_ticks` is how long it has sat in a jet.
-pub data Toy {
-  errand: Errand,
-  delivery: Delivery = Delivery(),
-  drops_touching: Size = 0,
-  is_in_place: Bool = false,
-  dry_ticks: Int = ticks_to_dry,
-  ticks_delivered: Int = 0,
-  stranded_ticks: Int = 0,
-  unlifted_ticks: Int = 0,
-}
 
 // `bodies[k]` is the body of `toys[k]`, and `surfaces[k]` says what `scenery[k]` is.
 pub type World {
@@ -182,8 +169,6 @@ fn World.pour(edit self) {
 
   @drops.append(@fountains.spout(@tick))
 }
-
-pub fn Toy.is_wet(self) -> Bool { @dry_ticks < ticks_to_dry }
 
 fn World.has_room_for(self, body: Body) -> Bool {
   @bodies.all(other => (other.at - body.at).length() > other.reach + body.reach)

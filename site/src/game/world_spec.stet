@@ -15,7 +15,7 @@ spec fn World.gives_no_help(self, k: Size, moved: Body, met: [Contact]) -> Bool 
 
   identical(body, moved)
     or (is_on_road and gutter.is_pushed_sideways(moved, body))
-    or (toy.stranded_ticks >= 240 and identical(body, Body.on_road(toy.errand.kind, body.at.x)))
+    or (toy.stuck_ticks >= 240 and identical(body, Body.on_road(toy.errand.kind, body.at.x)))
 }
 
 // Whether `after` is what toy k should become in a tick that leaves it with this body and these
@@ -40,8 +40,7 @@ spec fn World.is_judged(self, k: Size, body: Body, met: [Contact], after: Toy) -
     and after.dry_ticks == dry_ticks
     and after.delivery.rested_ticks == rested
     and after.delivery.is_done == (rested == 90 or (before.delivery.is_done and is_in_place))
-    and (after.stranded_ticks == 0
-      or (may_be_stuck and after.stranded_ticks == before.stranded_ticks + 1))
+    and (after.stuck_ticks == 0 or (may_be_stuck and after.stuck_ticks == before.stuck_ticks + 1))
 }
 
 spec fn World.is_over_roof(self, body: Body, roof: Size) -> Bool {
