@@ -45,7 +45,7 @@ fn delivered(status: Status) -> Int { status.parcels.count(parcel => parcel.stag
 
 // The higher the pressure, the shriller the water is.
 fn hiss_pitch(status: Status) -> F64 {
-  quarters = status.holes.filter(hole => hole.is_open).sum(hole => hole.setting)
+  quarters = status.holes.filter(hole => not hole.has_lid).sum(hole => hole.setting)
   600 + 1800 / max(F64(quarters) / fully_open, 1)
 }
 
@@ -75,7 +75,7 @@ fn ring(context: AudioContext, pitch: F64, delay: F64, seconds: F64) {
 test "a lid clanks, a delivery chimes once, and the clock is silent" {
   first = session.Session(0).status()
   var covered = copy first, done = copy first
-  covered.holes[1].is_open = false
+  covered.holes[1].has_lid = true
   done.parcels[0].stage = :delivered
   expect cue_for(first, covered) == :clank and cue_for(first, done) == :chime
   expect cue_for(done, Status { ..done, seconds: 9 }) is none

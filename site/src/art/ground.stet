@@ -46,7 +46,7 @@ fn risers(fountains: Fountains) -> List<Riser> {
     lean: fountains.jets[hole].lean,
     flow: F32(outlets[hole]) / F32(outlets.sum()),
     bore: fountains.bore(hole),
-    has_lid: not fountains.main.is_open[hole],
+    has_lid: fountains.main.has_lid[hole],
   })
 }
 
@@ -121,8 +121,8 @@ fn Riser.color_at(self, at: Vec2, light: Light) -> Rgba {
   paint.color
 }
 
-// An open hole has a nozzle that leans with its jet, and is capped if its valve is shut. A covered
-// one has a lid that rattles.
+// An uncovered hole has a nozzle that leans with its jet, and is capped if its valve is shut. A
+// covered one has a lid that rattles.
 fn Riser.paint_hole(self, edit paint: Paint, p: Vec2, light: Light) {
   flat = p * vec2(1, 3.6)
   jagged = noise(flat * 3 + @x) * 0.35

@@ -54,7 +54,7 @@ pub fn Hands.make(edit self, move: Move, drops: [Drop], edit fountains: Fountain
     else => none
   }
 
-  claim turn is none or fountains.main.is_open == old fountains.main.is_open
+  claim turn is none or fountains.main.has_lid == old fountains.main.has_lid
   claim every k, was in old fountains.main.settings {
     fountains.main.settings.get(k)
       == if turn is some((hole, by)) and hole == k {

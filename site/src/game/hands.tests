@@ -18,9 +18,7 @@ fn dragged(session: Session, from: Vec2, by: F32) -> Session {
 
 fn aims(session: Session) -> List<F32> { session.world.fountains.jets.map(jet => jet.aim) }
 
-fn lids(session: Session) -> List<Bool> {
-  session.world.fountains.main.is_open.map(open => not open)
-}
+fn lids(session: Session) -> List<Bool> { session.world.fountains.main.has_lid }
 
 fn settings(session: Session) -> List<Int> {
   session.world.fountains.main.settings.map(it => Int(it))
@@ -104,7 +102,8 @@ test "two fingers lean two jets at once, and cover neither" {
 
 // Which hole a press takes when there's water in the air.
 
-// Whether a tap at this place covers or opens just this hole, and a drag leans and chooses just it.
+// Whether a tap at this place covers or uncovers just this hole, and a drag leans and chooses just
+// it.
 fn works_only(session: Session, at: Vec2, hole: Size) -> Bool {
   leaned = dragged(session, at, if aims(session)[hole] > 0 { -2 } else { 2 })
   moved = List.filled_by(aims(session).size, k => aims(leaned)[k] != aims(session)[k])

@@ -27,7 +27,7 @@ pub type Plumber { trip: Trip? = none, ticks_worked: Int = 0 }
 pub fn Plumber.new() -> Plumber { Plumber {} }
 
 // A toy is steadiest with no more water than it needs.
-table holes_to_open(kind: Kind) -> Size {
+table jets_for(kind: Kind) -> Size {
   :beach_ball or :football                            => 3
   :duck or :green_bin or :orange_bin or :bowling_ball => 2
   :piano or :car                                      => 1
@@ -102,9 +102,8 @@ fn Trip.has_arrived(self, body: Body) -> Bool {
 // A toy that wants the main to itself can still spare a narrow jet for a light ball that's waiting,
 // if that's out of its way.
 fn Trip.rider_hole(self, world: World) -> Size? {
-  if holes_to_open(world.bodies[@toy].kind) > 1 { return none }
-  rider =
-    try world.toys.find_where(toy => holes_to_open(toy.errand.kind) == 3 and not toy.is_in_place)
+  if jets_for(world.bodies[@toy].kind) > 1 { return none }
+  rider = try world.toys.find_where(toy => jets_for(toy.errand.kind) == 3 and not toy.is_in_place)
   hole = try hole_under(world, rider)
   if hole == @carrier or @next_hole(world.fountains) == hole { none } else { hole }
 }
@@ -119,13 +118,13 @@ fn Trip.carry(self, body: Body, rider_hole: Size?, edit fountains: Fountains) {
 
   // It takes a tall jet to reach a long way.
   is_far = abs(goal - fountains.jets[@carrier].x) > 6
-  wanted.truncate(min(holes_to_open(body.kind), if is_far { 2 } else { 3 }))
+  wanted.truncate(min(jets_for(body.kind), if is_far { 2 } else { 3 }))
   if rider_hole is some(hole) {
     wanted.push(hole)
     set_valve(edit fountains, hole, 1)
   }
 
-  open_only(edit fountains, wanted)
+  uncover_only(edit fountains, wanted)
 
   if not @has_risen { return }
   lead = clamp((goal - body.at.x) * 1.5, -longest_lead, longest_lead)
@@ -135,7 +134,7 @@ fn Trip.carry(self, body: Body, rider_hole: Size?, edit fountains: Fountains) {
 // The supply has to go somewhere, so it's sent where its spray won't reach the roof.
 fn Trip.set_down(self, edit fountains: Fountains) {
   far = farthest_first(fountains, @roof.x)
-  open_only(
+  uncover_only(
     edit fountains,
     far.filter(hole => hole == far[0] or abs(fountains.jets[hole].x - @roof.x) > 11),
   )
@@ -151,13 +150,13 @@ fn set_valve(edit fountains: Fountains, hole: Size, setting: Setting) {
   fountains.turn(hole, setting - fountains.main.settings[hole])
 }
 
-// Holes are opened first, since covering the last one would blow the lids off.
-fn open_only(edit fountains: Fountains, wanted: [Size]) {
+// Holes are uncovered first, since covering the last jet would blow the lids off.
+fn uncover_only(edit fountains: Fountains, wanted: [Size]) {
   for hole in wanted {
-    if not fountains.main.is_open[hole] { fountains.toggle(hole) }
+    if fountains.main.has_lid[hole] { fountains.toggle(hole) }
   }
 
   for hole in 0..fountains.jets.size {
-    if fountains.main.is_open[hole] and not wanted.has(hole) { fountains.toggle(hole) }
+    if not fountains.main.has_lid[hole] and not wanted.has(hole) { fountains.toggle(hole) }
   }
 }

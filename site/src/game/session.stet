@@ -44,7 +44,7 @@ pub data Status {
 }
 
 // `mean_tenths` is the hole's average share, in tenths of a drop.
-pub data Hole { x: F32, is_open: Bool, setting: Setting, mean_tenths: Int }
+pub data Hole { x: F32, has_lid: Bool, setting: Setting, mean_tenths: Int }
 pub data Parcel { kind: Kind, stage: Stage }
 
 pub fn Session.new(street: Size) -> Session {
@@ -158,7 +158,7 @@ pub fn Session.status(self) -> Status {
     street: @street,
     holes: List.filled_by(fountains.jets.size, k => Hole {
       x: fountains.jets[k].x,
-      is_open: fountains.main.is_open[k],
+      has_lid: fountains.main.has_lid[k],
       setting: fountains.main.settings[k],
       mean_tenths: tenths[k],
     }),

@@ -328,7 +328,9 @@ test "whatever the page sends, the session goes on, with its toys in the street"
     for _ in 0..dice.below(12) { session.step() }
     status = session.status()
     expect status.holes.sum(hole => hole.mean_tenths) == 300
-    expect status.holes.all(hole => (hole.mean_tenths > 0) == (hole.is_open and hole.setting > 0))
+    expect status.holes.all(
+      hole => (hole.mean_tenths > 0) == (not hole.has_lid and hole.setting > 0)
+    )
     expect session.world.bodies.all(body => body.at.x.abs() < 18 and 0 < body.at.y < 100)
     if status.is_watching and not status.is_finished { expect status.was_helped }
   }

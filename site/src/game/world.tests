@@ -91,7 +91,7 @@ test "in every tick, 30 drops rise into the street, each from a hole whose share
   }
 }
 
-test "each lid that goes on throws the water from an open hole higher" {
+test "each lid that goes on throws the water from an uncovered hole higher" {
   var world = World(Street { ..streets.all[playground], errands: [], covered: [] })
   var last_top: F32 = 0
   for lid in 0..6 {

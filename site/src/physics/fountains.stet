@@ -18,7 +18,7 @@ pub data Jet { x: F32, lean: F32 = 0, aim: F32 = 0 }
 
 // `head` is how high the water rises now. It takes a moment to catch up with the main's.
 pub type Fountains { pub readonly main: Main, pub readonly jets: List<Jet>, pub readonly head: F32 }
-  claim @jets.size == @main.is_open.size
+  claim @jets.size == @main.has_lid.size
   claim every method except [toggle, turn] { @main == old @main }
   claim every method except [turn] { @main.settings == old @main.settings }
 
@@ -34,16 +34,16 @@ pub fn Fountains.toggle(edit self, hole: Size) {
   require hole < @jets.size
   spec blows = old @main.is_last_jet(hole)
   claim identical(@jets, old @jets)
-  claim every k, was_open in old @main.is_open {
-    @main.is_open[k] == (blows or if k == hole { not was_open } else { was_open })
+  claim every k, had_lid in old @main.has_lid {
+    @main.has_lid[k] == (not blows and if k == hole { not had_lid } else { had_lid })
   }
 
-  if @main.is_open[hole] { @main.cover(hole) } else { @main.uncover(hole) }
+  if @main.has_lid[hole] { @main.uncover(hole) } else { @main.cover(hole) }
 }
 
 pub fn Fountains.turn(edit self, hole: Size, by: Int) {
   require hole < @jets.size
-  claim identical(@jets, old @jets) and @main.is_open == old @main.is_open
+  claim identical(@jets, old @jets) and @main.has_lid == old @main.has_lid
 
   @main.turn(hole, by)
 }
@@ -106,7 +106,7 @@ pub fn Fountains.spout(self, tick: Size) -> List<Drop> {
 
 spec fn Fountains.is_from_a_jet(self, drop: Drop, serial: Int) -> Bool {
   any hole, jet in @jets {
-    @main.is_open[hole]
+    not @main.has_lid[hole]
       and @main.settings[hole] > 0
       and identical(drop, jet.drop(hole, @speed(), @bore(hole), serial))
   }

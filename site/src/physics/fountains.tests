@@ -4,7 +4,7 @@ fn drops_from(fountains: Fountains, x: F32) -> List<Drop> {
   fountains.spout(7).filter(drop => abs(drop.at.x - x) < 0.6)
 }
 
-test "drops leave only the open holes, and leave faster once one is covered" {
+test "drops leave only the uncovered holes, and leave faster once one is covered" {
   var fountains = Fountains([-5, 0, 5])
   expect drops_from(fountains, 5).all(drop => 12.5 < drop.velocity.y < 13.6)
   fountains.toggle(0)

@@ -1,6 +1,7 @@
-// The burst main: which of its holes are open, how far, and how its supply is shared among them.
+// The burst main: its holes' lids and valves, and how its supply is shared among them. A lid covers
+// or uncovers a hole, a valve is open or shut, and a hole has a jet if neither stops its water.
 
-// How many drops leave the main in each tick, however many holes are open.
+// How many drops leave the main in each tick, however many holes have jets.
 pub const supply = 30
 pub const most_holes = 6
 
@@ -14,58 +15,55 @@ pub type Setting = Int where shut <= it <= fully_open
 // How high an upright jet rises from one whole hole, from two and so on, in millimeters.
 const heads = [15_000, 12_000, 9500, 7500, 6000, 4800]
 
-// A hole is open if it has no lid, whatever its valve's setting.
-pub type Main { pub readonly is_open: List<Bool>, pub readonly settings: List<Setting> }
-  claim @is_open.size <= most_holes and @settings.size == @is_open.size
+pub type Main { pub readonly has_lid: List<Bool>, pub readonly settings: List<Setting> }
+  claim @has_lid.size <= most_holes and @settings.size == @has_lid.size
   // The water always has a way out.
-  claim any k in 0..@is_open.size { @is_open[k] and @settings[k] > 0 }
+  claim any k in 0..@has_lid.size { not @has_lid[k] and @settings[k] > 0 }
   // A lid never turns a valve, even by blowing off.
   claim every method except [turn] { @settings == old @settings }
 
 pub fn Main.new(holes: HoleCount) -> Main {
-  claim result.is_open == List.filled(holes, true)
+  claim result.has_lid == List.filled(holes, false)
   claim every setting in result.settings { setting == 4 }
 
-  Main { is_open: List.filled(holes, true), settings: List.filled(holes, Setting(fully_open)) }
+  Main { has_lid: List.filled(holes, false), settings: List.filled(holes, Setting(fully_open)) }
 }
 
-pub fn Main.open_count(self) -> HoleCount { @is_open.count(open => open) }
-
 pub fn Main.has_jet(self, hole: Size) -> Bool {
-  require hole < @is_open.size
-  claim result == (@is_open[hole] and @settings[hole] > 0)
+  require hole < @has_lid.size
+  claim result == (not @has_lid[hole] and @settings[hole] > 0)
 
-  @is_open[hole] and @settings[hole] != shut
+  not @has_lid[hole] and @settings[hole] != shut
 }
 
 // Whether the whole supply leaves by this hole.
 pub fn Main.is_last_jet(self, hole: Size) -> Bool {
-  require hole < @is_open.size
-  claim result == every k in 0..@is_open.size { @has_jet(k) == (k == hole) }
+  require hole < @has_lid.size
+  claim result == every k in 0..@has_lid.size { @has_jet(k) == (k == hole) }
 
   outlets = @outlets()
   outlets[hole] == outlets.sum()
 }
 
 pub fn Main.uncover(edit self, hole: Size) {
-  require hole < @is_open.size
-  claim @is_open.size == old @is_open.size
-  claim every k, was_open in old @is_open { @is_open[k] == (was_open or k == hole) }
+  require hole < @has_lid.size
+  claim @has_lid.size == old @has_lid.size
+  claim every k, had_lid in old @has_lid { @has_lid[k] == (had_lid and k != hole) }
 
-  @is_open[hole] = true
+  @has_lid[hole] = false
 }
 
 // The supply can't be stopped, so covering the last jet blows every lid off.
 pub fn Main.cover(edit self, hole: Size) {
-  require hole < @is_open.size
+  require hole < @has_lid.size
   spec blows = old @is_last_jet(hole)
-  claim @is_open.size == old @is_open.size
-  claim every k, was_open in old @is_open { @is_open[k] == (blows or (was_open and k != hole)) }
+  claim @has_lid.size == old @has_lid.size
+  claim every k, had_lid in old @has_lid { @has_lid[k] == (not blows and (had_lid or k == hole)) }
 
   if @is_last_jet(hole) {
-    @is_open = List.filled(@is_open.size, true)
+    @has_lid = List.filled(@has_lid.size, false)
   } else {
-    @is_open[hole] = false
+    @has_lid[hole] = true
   }
 }
 
@@ -73,7 +71,7 @@ pub fn Main.cover(edit self, hole: Size) {
 // supply can't be stopped, so the last jet's valve narrows only to a quarter.
 pub fn Main.turn(edit self, hole: Size, by: Int) {
   require hole < @settings.size
-  claim @is_open == old @is_open
+  claim @has_lid == old @has_lid
   claim every k, was in old @settings {
     @settings[k] == if k == hole { (old self).setting_after(hole, by) } else { was }
   }
@@ -86,22 +84,24 @@ pub fn Main.turn(edit self, hole: Size, by: Int) {
 pub spec fn Main.setting_after(self, hole: Size, by: Int) -> Int {
   require hole < @settings.size
 
-  can_shut = any k in 0..@settings.size { k != hole and @is_open[k] and @settings[k] > 0 }
+  can_shut = any k in 0..@settings.size { k != hole and not @has_lid[k] and @settings[k] > 0 }
   max(if can_shut { 0 } else { 1 }, min(@settings[hole] + by, 4))
 }
 
 // How many quarters of each hole the water can get through.
 pub fn Main.outlets(self) -> List<Size> {
-  claim result.size == @is_open.size
+  claim result.size == @has_lid.size
   claim every k, outlet in result {
-    outlet == if @is_open[k] { @settings[k] } else { 0 }
+    outlet == if @has_lid[k] { 0 } else { @settings[k] }
   }
 
-  claim if every setting in @settings { setting == 4 } { result.sum() == 4 * @open_count() }
+  claim if every setting in @settings { setting == 4 } {
+    result.sum() == 4 * @has_lid.count(has_lid => not has_lid)
+  }
 
   var outlets = List<Size>()
-  for hole, is_open in @is_open {
-    outlets.push(if is_open { @settings[hole] } else { 0 })
+  for hole, has_lid in @has_lid {
+    outlets.push(if has_lid { 0 } else { @settings[hole] })
   }
 
   outlets
@@ -110,7 +110,7 @@ pub fn Main.outlets(self) -> List<Size> {
 // How many drops leave each hole in this tick. Where the supply doesn't divide evenly, the holes
 // take turns to have the odd drops.
 pub fn Main.shares(self, tick: Size) -> List<Size> {
-  claim result.size == @is_open.size
+  claim result.size == @has_lid.size
   claim result.sum() == supply
   claim every k, share in result { is_fair(share, @outlets()[k], @outlets().sum()) }
   claim every k, setting in @settings {
@@ -120,7 +120,10 @@ pub fn Main.shares(self, tick: Size) -> List<Size> {
   outlets = @outlets()
   total = outlets.sum()
 
-  // Whole holes take their turns a hole at a time, and others a quarter at a time.
+  // The first carry decides which holes get the odd drops. It moves on by `stride` in each tick,
+  // and has to visit every value that makes a difference, or the averages wouldn't be exact. When
+  // all the outlets are whole, only multiples of four do, and a stride of 1 would give the same
+  // holes the odd drops for four ticks running.
   stride = if outlets.all(outlet => outlet % fully_open == 0) { fully_open } else { 1 }
   first_carry = tick * stride % total
   var shares = List<Size>(), carry = first_carry
@@ -145,7 +148,7 @@ spec fn is_fair(share: Int, outlet: Int, total: Int) -> Bool {
 // Each hole's average share, in tenths of a drop. They're rounded down, and then those that lost
 // most are rounded up instead, leftmost first, until they add up to the supply.
 pub fn Main.mean_tenths(self) -> List<Int> {
-  claim result.size == @is_open.size
+  claim result.size == @has_lid.size
   claim result.sum() == 300
   claim every k, mean in result {
     rounded_down = 300 * @outlets()[k] / @outlets().sum()
@@ -190,7 +193,7 @@ pub fn Main.head(self) -> Int {
 // Narrowing, shutting or covering a jet gives every other jet a larger part of the supply, and
 // raises the pressure unless that's at its highest.
 pub proof fn closing_strengthens_the_others(before: Main, hole: Size, other: Size) {
-  require hole < before.is_open.size and other < before.is_open.size and hole != other
+  require hole < before.has_lid.size and other < before.has_lid.size and hole != other
   require before.has_jet(hole) and before.has_jet(other)
   claim is_stronger(covered(before, hole), before, other)
   claim is_stronger(narrowed(before, hole), before, other)
@@ -208,14 +211,14 @@ spec fn is_stronger(after: Main, before: Main, hole: Size) -> Bool {
 }
 
 spec fn narrowed(before: Main, hole: Size) -> Main {
-  require hole < before.is_open.size
+  require hole < before.has_lid.size
 
   var after = before
   after.turn(hole, -1)
   after
 }
 
-// While the valves are fully open, covering a hole gives every other open hole more drops,
+// While the valves are fully open, covering a hole gives every other uncovered hole more drops,
 // whichever two ticks are compared, and throws them higher.
 pub proof fn covering_strengthens_the_others(
   before: Main,
@@ -223,15 +226,15 @@ pub proof fn covering_strengthens_the_others(
   other: Size,
   ticks: (Size, Size),
 ) {
-  require hole < before.is_open.size and other < before.is_open.size and hole != other
-  require before.is_open[hole] and before.is_open[other]
+  require hole < before.has_lid.size and other < before.has_lid.size and hole != other
+  require not before.has_lid[hole] and not before.has_lid[other]
   require every setting in before.settings { setting == 4 }
   claim covered(before, hole).shares(ticks.1)[other] > before.shares(ticks.0)[other]
   claim covered(before, hole).head() > before.head()
 }
 
 spec fn covered(before: Main, hole: Size) -> Main {
-  require hole < before.is_open.size
+  require hole < before.has_lid.size
 
   var after = before
   after.cover(hole)

@@ -20,23 +20,23 @@ test "covering the last hole blows every lid off, but covering one twice doesn't
   var main = Main(2)
   main.cover(0)
   main.cover(0)
-  expect main.is_open == [false, true]
+  expect main.has_lid == [true, false]
   main.cover(1)
-  expect main.is_open == [true, true]
+  expect main.has_lid == [false, false]
 }
 
-test "however the lids are set, the open holes have equal shares over a second" {
+test "however the lids are set, the uncovered holes have equal shares over a second" {
   holes = each(1..=most_holes)
   lids = each(0..(1 << holes) - 1)
-  var main = Main(holes), open = holes
+  var main = Main(holes), uncovered = holes
   for hole in 0..holes {
     if ((lids >> hole) & 1) == 0 { continue }
     main.cover(hole)
-    open -= 1
+    uncovered -= 1
   }
 
-  for hole, is_open in main.is_open {
-    expected = if is_open { 30 / F64(open) } else { 0 }
+  for hole, has_lid in main.has_lid {
+    expected = if has_lid { 0 } else { 30 / F64(uncovered) }
     expect F64(main.mean_tenths()[hole]) == expected * 10
     expect F64(List.filled_by(60, tick => main.shares(1001 + tick)[hole]).sum()) == expected * 60
   }
@@ -58,7 +58,7 @@ fn all_ways(holes: Int) -> List<List<Int>> {
 }
 
 fn drops_in(main: Main, first_tick: Int, ticks: Int) -> List<Int> {
-  var drops = List.filled(main.is_open.size, 0)
+  var drops = List.filled(main.has_lid.size, 0)
   for tick in first_tick..first_tick + ticks {
     for hole, share in main.shares(tick) { drops[hole] += share }
   }
@@ -154,18 +154,18 @@ test "however the others are set, a shut valve counts for as little as a lid, wi
 test "covering the last jet blows every lid off, and leaves a shut valve shut" {
   var main = main_set_to([0, 0, 4, 2])
   for hole in [0, 2] { main.cover(hole) }
-  expect main.is_open == [false, true, false, true]
+  expect main.has_lid == [true, false, true, false]
   main.cover(3)
-  expect main.is_open == [true, true, true, true] and main.settings == [0, 0, 4, 2]
+  expect main.has_lid == [false, false, false, false] and main.settings == [0, 0, 4, 2]
   expect main.shares(0) == [0, 0, 20, 10]
 }
 
 test "the last jet's valve stops at a quarter, and moves no lid, until there's another jet" {
   var main = each(main_set_to([0, 4, 0]), main_with([0, 4, 0]))
-  lids = copy main.is_open
+  lids = copy main.has_lid
   main.turn(1, -4)
   main.turn(1, -1)
-  expect main.settings[1] == 1 and main.is_open == lids and main.shares(0) == [0, 30, 0]
+  expect main.settings[1] == 1 and main.has_lid == lids and main.shares(0) == [0, 30, 0]
 
   main.uncover(2)
   main.turn(2, 1)

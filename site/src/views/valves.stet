@@ -42,8 +42,8 @@ view Controls(number: Size, hole: Hole) {
     style.--quarters="{hole.setting}"
     aria-label="Cover hole {number + 1}"
     aria-describedby="setting-{number}"
-    aria-pressed={not hole.is_open}
-    data-tip={if hole.is_open { "Cover this hole" } else { "Open this hole" }}
+    aria-pressed={hole.has_lid}
+    data-tip={if hole.has_lid { "Open this hole" } else { "Cover this hole" }}
     data-tip-keys="{number + 1}"
     on.tap={play.make(:toggle(number))}
   >
