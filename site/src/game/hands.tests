@@ -150,7 +150,8 @@ test "a press anywhere on a jet's arc works just its hole, and so does one on a 
 }
 
 test "a jet's falling water takes a drag or a tap, and the covered hole beneath it doesn't" {
-  var session = after(set_to(puddle_lane, [0, 4, 0]), [:choose(1), :choose(1), :lean(5)])
+  var session =
+    after(set_to(puddle_lane, [4, 4, 4], lids: [0, 2]), [:choose(1), :choose(1), :lean(5)])
   run_for(edit session, 7)
   water = vec2(10.3, 7)
   leaned = dragged(session, water, -6.8)
@@ -160,7 +161,7 @@ test "a jet's falling water takes a drag or a tap, and the covered hole beneath 
 }
 
 test "a tap on a lid takes it off, even with another jet's water falling on it" {
-  var session = after(set_to(puddle_lane, [4, 4, 0]), [:choose(1), :choose(1), :lean(3)])
+  var session = after(set_to(puddle_lane, [4, 4, 4], lids: [2]), [:choose(1), :choose(1), :lean(3)])
   run_for(edit session, 7)
   lid = vec2(each(4.1, 5, 5.9), 0.1)
   expect session.world.drops.any(drop => (drop.at - lid).length() < 0.5)
@@ -168,8 +169,9 @@ test "a tap on a lid takes it off, even with another jet's water falling on it" 
 }
 
 test "the spray off a toy works its own jet, wherever that's out of reach of the other holes" {
-  var session =
-    after(set_to(puddle_lane, [0, 0, 4]), [:choose(1), :choose(-1), :lean(each(-2, 0, 2))])
+  var session = after(set_to(puddle_lane, [4, 4, 4], lids: [0, 1]), [
+    :choose(1), :choose(-1), :lean(each(-2, 0, 2)),
+  ])
   run_for(edit session, 6)
   spray = session.world.drops.filter(drop => drop.phase == :spray and drop.at.y > 7)
   expect spray.size > 100
@@ -177,7 +179,7 @@ test "the spray off a toy works its own jet, wherever that's out of reach of the
 }
 
 test "spray takes no press from a lid or a jet that's within reach" {
-  var session = set_to(puddle_lane, [4, 0, 4])
+  var session = set_to(puddle_lane, [4, 4, 4], lids: [1])
   run_for(edit session, 6)
   for (hole, x, top) in [(1, F32(0), F32(3)), (0, -5, 8), (2, 5, 8)] {
     spray = session.world.drops.filter(drop => (drop.at.x - x).abs() < 1.3 and drop.at.y < top)
@@ -187,7 +189,7 @@ test "spray takes no press from a lid or a jet that's within reach" {
 }
 
 test "water that's still in the air takes no tap once its hole has no jet" {
-  var session = after(set_to(puddle_lane, [4, 4, 0]), [:choose(1), :choose(1), :lean(3)])
+  var session = after(set_to(puddle_lane, [4, 4, 4], lids: [2]), [:choose(1), :choose(1), :lean(3)])
   run_for(edit session, 7)
   water = vec2(4.5, 8)
   expect works_only(session, water, 1)

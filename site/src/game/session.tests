@@ -5,13 +5,11 @@ import ./streets {
   puddle_lane, relay_road, rush_hour,
 }
 
-// Opens a street and turns its valves to these settings, where 0 stands for a lid.
-pub fn set_to(street: Size, outlets: [Int]) -> Session {
+// A street with its valves at these settings, and with lids put on these holes.
+pub fn set_to(street: Size, settings: [Int], lids: [Size] = []) -> Session {
   var session = Session(street)
-  for hole, outlet in outlets {
-    session.obey(:move(if outlet == 0 { :toggle(hole) } else { :turn(hole, outlet - 4) }))
-  }
-
+  for hole, setting in settings { session.obey(:move(:turn(hole, setting - 4))) }
+  for hole in lids { session.obey(:move(:toggle(hole))) }
   session
 }
 
@@ -80,17 +78,15 @@ fn settles_at(take session: Session, meters: F32) -> Bool {
 
 test "the jets settle at the height that the uncovered settings add up to" {
   expect settles_at(set_to(relay_road, [4, 2, 4, 4, 4]), 6.75)
-    and settles_at(set_to(puddle_lane, [2, 0, 0]), 15)
+    and settles_at(set_to(puddle_lane, [2, 4, 4], lids: [1, 2]), 15)
   expect settles_at(set_to(puddle_lane, [2, 2, 2]), 13.5)
     and settles_at(set_to(puddle_lane, [4, 4, 4]), 9.5)
-  expect settles_at(set_to(no_parking, [0, 4, 1]), 14.25)
+  expect settles_at(set_to(no_parking, [4, 4, 1], lids: [0]), 14.25)
 }
 
 test "a shut valve counts as nothing in the pressure" {
-  var three_holes = Session(puddle_lane), five_holes = set_to(relay_road, [4, 4, 4, 2, 4])
-  shut(edit three_holes, 0)
-  shut(edit five_holes, 1)
-  expect settles_at(three_holes, 12) and settles_at(five_holes, 8.5)
+  expect settles_at(set_to(puddle_lane, [0, 4, 4]), 12)
+  expect settles_at(set_to(relay_road, [4, 0, 4, 2, 4]), 8.5)
 }
 
 test "the car rides high with a narrow jet waiting beside it" {
@@ -105,7 +101,7 @@ test "the car rides high with a narrow jet waiting beside it" {
 }
 
 test "the car can be passed to the narrow jet, as No Parking's hint says" {
-  var session = set_to(no_parking, [0, 4, 1])
+  var session = set_to(no_parking, [4, 4, 1], lids: [0])
   run_for(edit session, each(4, 5, 6))
   session.world.fountains.aim(1, 0.3)
   while session.world.bodies[0].at.x < 0 {
@@ -136,7 +132,7 @@ test "in Rush Hour the plumber flies both toys at once, on unequal jets, and del
 }
 
 test "Rush Hour's hint does put both toys in the air, higher than their roofs" {
-  var session = set_to(rush_hour, [1, 0, 4])
+  var session = set_to(rush_hour, [1, 4, 4], lids: [1])
   run_for(edit session, 4)
   for _ in 0..10 * 60 {
     session.step()

@@ -1,3 +1,32 @@
+// A main with its valves at these settings, and with lids on these holes.
+fn main_with(settings: [Int], lids: [Int] = []) -> Main {
+  var main = Main(settings.size)
+  for hole, setting in settings { main.turn(hole, setting - 4) }
+  for hole in lids { main.cover(hole) }
+  main
+}
+
+// The same outlets as `main_with(settings)`, but by a lid over a fully open valve wherever that has
+// a shut one.
+fn lidded_instead(settings: [Int]) -> Main {
+  lids = List.filled_by(settings.size, hole => hole).filter(hole => settings[hole] == shut)
+  main_with(settings.map(setting => if setting == shut { 4 } else { setting }), lids: lids)
+}
+
+// Every way to set some valves that leaves one open.
+fn all_ways(holes: Int) -> List<List<Int>> {
+  List.filled_by(5.pow(holes) - 1, way => List.filled_by(holes, k => (way + 1) / 5.pow(k) % 5))
+}
+
+fn drops_in(main: Main, first_tick: Int, ticks: Int) -> List<Int> {
+  var drops = List.filled(main.has_lid.size, 0)
+  for tick in first_tick..first_tick + ticks {
+    for hole, share in main.shares(tick) { drops[hole] += share }
+  }
+
+  drops
+}
+
 test "each hole that's covered gives its drops to the others" {
   var main = Main(3)
   expect main.shares(0) == [10, 10, 10] and main.head() == 9500
@@ -16,7 +45,7 @@ test "four holes take turns to have the odd drops" {
   }
 }
 
-test "covering the last hole blows every lid off, but covering one twice doesn't" {
+test "covering the last jet blows every lid off, but covering one twice doesn't" {
   var main = Main(2)
   main.cover(0)
   main.cover(0)
@@ -42,30 +71,6 @@ test "however the lids are set, the uncovered holes have equal shares over a sec
   }
 }
 
-// A main with these settings, where 0 stands for a covered hole.
-fn main_with(outlets: [Int]) -> Main {
-  var main = Main(outlets.size)
-  for hole, outlet in outlets {
-    if outlet == 0 { main.cover(hole) } else { main.turn(hole, outlet - 4) }
-  }
-
-  main
-}
-
-// Every way to set some holes that leaves one open.
-fn all_ways(holes: Int) -> List<List<Int>> {
-  List.filled_by(5.pow(holes) - 1, way => List.filled_by(holes, k => (way + 1) / 5.pow(k) % 5))
-}
-
-fn drops_in(main: Main, first_tick: Int, ticks: Int) -> List<Int> {
-  var drops = List.filled(main.has_lid.size, 0)
-  for tick in first_tick..first_tick + ticks {
-    for hole, share in main.shares(tick) { drops[hole] += share }
-  }
-
-  drops
-}
-
 test "a valve stops at either end, and no lid turns it" {
   var main = Main(2)
   main.turn(1, 1)
@@ -87,13 +92,13 @@ test "in any 18 ticks in a row, a half-open hole gives 60 drops and four whole o
 test "however the valves and lids are set, the averages are exact" {
   set_time_limit(120s)
   for way in all_ways(each(1..=most_holes)) {
-    expect drops_in(main_with(way), 1001, way.sum()) == way.map(outlet => 30 * outlet)
+    expect drops_in(lidded_instead(way), 1001, way.sum()) == way.map(outlet => 30 * outlet)
   }
 }
 
 test "the jets fall by even steps between whole holes, and are no higher below one" {
   heights = List.filled_by(24, k => {
-    main_with(List.filled_by(6, hole => (k + 1 - hole * 4).clamp(0, 4))).head()
+    lidded_instead(List.filled_by(6, hole => (k + 1 - hole * 4).clamp(0, 4))).head()
   })
 
   expect heights == [
@@ -106,14 +111,14 @@ test "the missing tenths go to the holes that lost most, and in a tie to the lef
   expect main_with([3, 4, 4]).mean_tenths() == [82, 109, 109]
   expect main_with([4, 4, 3]).mean_tenths() == [109, 109, 82]
   expect main_with([1, 4, 4]).mean_tenths() == [34, 133, 133]
-  expect main_with([0, 4, 1, 4]).mean_tenths() == [0, 134, 33, 133]
+  expect main_with([4, 4, 1, 4], lids: [0]).mean_tenths() == [0, 134, 33, 133]
   expect main_with([4, 2, 4, 4, 4]).mean_tenths() == [67, 33, 67, 67, 66]
 }
 
 test "however the valves and lids are set, no hole is rounded up ahead of one that lost more" {
   set_time_limit(120s)
   for way in all_ways(each(1..=most_holes)) {
-    (total, tenths) = (way.sum(), main_with(way).mean_tenths())
+    (total, tenths) = (way.sum(), lidded_instead(way).mean_tenths())
     lost = way.map(outlet => 300 * outlet % total)
     gained = List.filled_by(way.size, k => tenths[k] - 300 * way[k] / total)
     expect tenths.sum() == 300
@@ -126,24 +131,17 @@ test "however the valves and lids are set, no hole is rounded up ahead of one th
   }
 }
 
-// The same as `main_with`, but 0 stands for a shut valve.
-fn main_set_to(settings: [Int]) -> Main {
-  var main = Main(settings.size)
-  for hole, setting in settings { main.turn(hole, setting - 4) }
-  main
-}
-
 test "in any 14 ticks in a row, a shut hole gives no drops, a half-open one 60 and the others 120" {
-  expect drops_in(main_set_to([4, 0, 4, 2, 4]), each(0..40), 14) == [120, 0, 120, 60, 120]
+  expect drops_in(main_with([4, 0, 4, 2, 4]), each(0..40), 14) == [120, 0, 120, 60, 120]
 }
 
 test "however the others are set, a shut valve counts for as little as a lid, with one or without" {
   set_time_limit(120s)
   for tick, way in all_ways(each(1..=most_holes)) {
-    var main = main_set_to(way)
-    lidded = main_with(way)
+    var main = main_with(way)
+    lidded = lidded_instead(way)
     for hole in 0..way.size {
-      if way[hole] == 0 and (tick >> hole) % 2 == 1 { main.cover(hole) }
+      if way[hole] == shut and (tick >> hole) % 2 == 1 { main.cover(hole) }
     }
 
     expect main.settings == way and main.head() == lidded.head()
@@ -152,8 +150,7 @@ test "however the others are set, a shut valve counts for as little as a lid, wi
 }
 
 test "covering the last jet blows every lid off, and leaves a shut valve shut" {
-  var main = main_set_to([0, 0, 4, 2])
-  for hole in [0, 2] { main.cover(hole) }
+  var main = main_with([0, 0, 4, 2], lids: [0, 2])
   expect main.has_lid == [true, false, true, false]
   main.cover(3)
   expect main.has_lid == [false, false, false, false] and main.settings == [0, 0, 4, 2]
@@ -161,7 +158,7 @@ test "covering the last jet blows every lid off, and leaves a shut valve shut" {
 }
 
 test "the last jet's valve stops at a quarter, and moves no lid, until there's another jet" {
-  var main = each(main_set_to([0, 4, 0]), main_with([0, 4, 0]))
+  var main = each(main_with([0, 4, 0]), main_with([4, 4, 4], lids: [0, 2]))
   lids = copy main.has_lid
   main.turn(1, -4)
   main.turn(1, -1)
