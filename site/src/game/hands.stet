@@ -3,10 +3,16 @@ import shading { Vec2, abs }
 import ../physics/drop { Drop }
 import ../physics/fountains { Fountains }
 
-// A pointer that moves less than this has tapped, which it has to do on a jet's water, or within
-// `tap_reach` of its rising half.
+// A pointer that moves farther than this is dragging, and one that doesn't has tapped.
 const tap_wobble: F32 = 0.4
+
+// A tap that misses the water still counts this close to a hole or its rising jet.
 const tap_reach: F32 = 2.2
+
+// A player who wants a jet back taps where it used to stand. So over a hole that has none, the
+// first meter of height counts for nothing and the rest for little, and a tap reaches 6.5 m up.
+const free_height: F32 = 1
+const height_weight: F32 = 0.4
 
 // A press is on a drop that's this close. Falling water has gaps, so an arc reaches farther.
 const drop_reach: F32 = 0.4
@@ -15,6 +21,13 @@ const arc_reach: F32 = 0.8
 // A lid or a cap, with a little to spare for a finger.
 const lid_half_width: F32 = 1.3
 const lid_top: F32 = 0.8
+
+// Just under its top, where a toy rides, a jet moves sideways by about this many times its height
+// for each radian of lean. A drag goes by that, so that the toy moves as far as the pointer does.
+const sway_per_radian: F32 = 1.6
+
+// Nobody can drag a jet back to exactly upright, so it snaps there from within this many radians.
+const upright_within: F32 = 0.02
 
 const lean_per_key: F32 = 0.04
 
@@ -31,7 +44,11 @@ pub type Move =
   | lean(by: Int)
   | straighten
 
-data Grip { hole: Size, from: Vec2, first_aim: F32, is_on_water: Bool, is_drag: Bool = false }
+// The hole that a press takes, either by landing on its water or just because it's the nearest.
+type Target = water(Size) | nearest(Size)
+
+// A pointer that's down. `target_at` gives it a hole, and `drag` and `let_go` work that.
+data Grip { target: Target, from: Vec2, first_aim: F32, is_drag: Bool = false }
 
 // `chosen` is the hole that the keys lean, and whose valve they turn.
 pub type Hands { pub readonly chosen: Size? = none, grips: Map<Int, Grip> = Map() }
@@ -66,11 +83,9 @@ pub fn Hands.make(edit self, move: Move, drops: [Drop], edit fountains: Fountain
 
   match move {
     :press(id, at) => {
-      water = drop_under(fountains, drops, at)
-      hole = water?.hole else nearest_hole(fountains, at)
-      first_aim = fountains.jets[hole].aim
-      @grips[id] = Grip { hole, from: at, first_aim, is_on_water: water is not none }
-      @chosen = hole
+      target = target_at(fountains, drops, at)
+      @grips[id] = Grip { target, from: at, first_aim: fountains.jets[target.hole()].aim }
+      @chosen = target.hole()
     }
     :point(id, at) => if edit @grips.get(id) is some(grip) { grip.drag(at, edit fountains) }
     :release(id) => if @grips.swap_remove(id) is some(grip) { grip.let_go(edit fountains) }
@@ -88,37 +103,65 @@ pub fn Hands.make(edit self, move: Move, drops: [Drop], edit fountains: Fountain
   }
 }
 
-// The drop of a jet that a press is on. A lid or a cap comes before any water, and rising water
-// before falling. Spray flies everywhere, so it counts only out of every hole's reach.
-fn drop_under(fountains: Fountains, drops: [Drop], at: Vec2) -> Drop? {
+// Every press takes hold of some hole, and the first of these steps that fits says which.
+fn target_at(fountains: Fountains, drops: [Drop], at: Vec2) -> Target {
+  // 1. A lid or a cap comes before any water that's falling on it.
   if at.y < lid_top and fountains.jets.any(jet => abs(at.x - jet.x) < lid_half_width) {
-    return none
+    return :nearest(nearest_hole(fountains, at))
   }
 
+  // Water that's left in the air by a covered or shut hole takes no press.
   near =
     drops.filter(drop => (drop.at - at).length() < arc_reach and fountains.main.has_jet(drop.hole))
   touched = near.filter(drop => (drop.at - at).length() < drop_reach)
 
+  // 2. A rising jet comes before another that's falling across it.
   rising = touched.filter(drop => drop.phase == :jet and drop.velocity.y > 0)
-  if not rising.is_empty() {
-    return rising.min_by(drop => distance_to_hole(fountains, drop.hole, at))
+  if rising.min_by(drop => distance_to_hole(fountains, drop.hole, at)) is some(drop) {
+    return :water(drop.hole)
   }
 
+  // 3. Any part of a jet's arc, down to where it lands.
   arcs = near.filter(drop => drop.phase == :jet)
-  if not arcs.is_empty() { return arcs.min_by(drop => (drop.at - at).length()) }
-  if is_in_reach(fountains, nearest_hole(fountains, at), at) { return none }
-  touched.min_by(drop => (drop.at - at).length())
+  if arcs.min_by(drop => (drop.at - at).length()) is some(drop) { return :water(drop.hole) }
+
+  // 4. A near miss of a hole or its jet comes before spray, since that flies everywhere.
+  nearest = nearest_hole(fountains, at)
+  if is_in_reach(fountains, nearest, at) { return :nearest(nearest) }
+
+  // 5. Spray.
+  if touched.min_by(drop => (drop.at - at).length()) is some(drop) { return :water(drop.hole) }
+
+  // 6. A press that's far from everything can still be dragged.
+  :nearest(nearest)
+}
+
+fn Target.hole(self) -> Size {
+  match self {
+    :water(hole) | :nearest(hole) => hole
+  }
+}
+
+// A drag leans the jet, wherever the press was.
+fn Grip.drag(edit self, to: Vec2, edit fountains: Fountains) {
+  if (to - @from).length() > tap_wobble { @is_drag = true }
+  if not @is_drag { return }
+  aim = @first_aim + (to.x - @from.x) / (fountains.head * sway_per_radian)
+  fountains.aim(@target.hole(), if abs(aim) < upright_within { 0 } else { aim })
+}
+
+// A tap covers or uncovers the hole. One that missed the water has to be in reach as the pointer
+// lifts, and not as it landed, since the jet may have swung, stopped or started in between.
+fn Grip.let_go(self, edit fountains: Fountains) {
+  if @is_drag { return }
+  match @target {
+    :water(hole) => fountains.toggle(hole)
+    :nearest(hole) => if is_in_reach(fountains, hole, @from) { fountains.toggle(hole) }
+  }
 }
 
 fn is_in_reach(fountains: Fountains, hole: Size, at: Vec2) -> Bool {
   distance_to_hole(fountains, hole, at) < tap_reach
-}
-
-// A covered or shut hole has no jet to see, so it's reached from straight above.
-fn distance_to_hole(fountains: Fountains, hole: Size, at: Vec2) -> F32 {
-  jet = fountains.jets[hole]
-  if fountains.main.has_jet(hole) and at.y > 0 { return jet.distance_to(at, fountains.speed()) }
-  abs(at.x - jet.x) + max(at.y - 1, 0) * 0.4
 }
 
 fn nearest_hole(fountains: Fountains, at: Vec2) -> Size {
@@ -132,16 +175,10 @@ fn nearest_hole(fountains: Fountains, at: Vec2) -> Size {
   nearest
 }
 
-// The upper part of the jet, where a toy rides, moves about as far as the pointer does.
-fn Grip.drag(edit self, to: Vec2, edit fountains: Fountains) {
-  if (to - @from).length() > tap_wobble { @is_drag = true }
-  if not @is_drag { return }
-  aim = @first_aim + (to.x - @from.x) / (fountains.head * 1.6)
-  fountains.aim(@hole, if abs(aim) < 0.02 { 0 } else { aim })
-}
-
-fn Grip.let_go(self, edit fountains: Fountains) {
-  if not @is_drag and (@is_on_water or is_in_reach(fountains, @hole, @from)) {
-    fountains.toggle(@hole)
-  }
+// How far a place is from a hole's rising jet. With no jet, or from below the road, it's how far
+// the place is from the hole itself.
+fn distance_to_hole(fountains: Fountains, hole: Size, at: Vec2) -> F32 {
+  jet = fountains.jets[hole]
+  if fountains.main.has_jet(hole) and at.y > 0 { return jet.distance_to(at, fountains.speed()) }
+  abs(at.x - jet.x) + max(at.y - free_height, 0) * height_weight
 }

@@ -57,7 +57,14 @@ fn dampen(edit world: World, drops: Int) {
   gap = body.gap_to(above)
   at = above - gap.normal * (gap.distance - 0.15)
   for _ in 0..drops {
-    world.drops.push(Drop { at, velocity: vec2(0, 0), luck: 0, phase: :spray, ticks_left: 2 })
+    world.drops.push(Drop {
+      at,
+      velocity: vec2(0, 0),
+      luck: 0,
+      hole: 0,
+      phase: :spray,
+      ticks_left: 2,
+    })
   }
 }
 

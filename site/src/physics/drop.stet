@@ -21,7 +21,7 @@ pub data Drop {
   at: Vec2,
   velocity: Vec2,
   luck: F32,
-  hole: Size = 0,
+  hole: Size,
   phase: Phase = :jet,
   stream: Vec2 = Vec2.zero(),
   ticks_left: Int = lifetime,

@@ -48,8 +48,13 @@ test "a ball that rides at the very top of a leaning jet is washed over the arch
 // Sends a thin stream up at `x`, past a toy whose middle is at 0, and returns the toy.
 fn after_a_stream(kind: Kind, x: F32) -> Body {
   var body = Body(kind, vec2(0, 5))
-  var drops =
-    List.filled_by(20, k => Drop { at: vec2(x, 3), velocity: vec2(0, 12), luck: F32(k) / 20 })
+  var drops = List.filled_by(20, k => Drop {
+    at: vec2(x, 3),
+    velocity: vec2(0, 12),
+    luck: F32(k) / 20,
+    hole: 0,
+  })
+
   for _ in 0..40 {
     fly(edit drops, [])
     _ = wash(edit body, edit drops)
@@ -71,7 +76,7 @@ test "water that just misses a ball does nothing to it" {
 test "a toy gains the momentum that a drop loses" (x: i8, across: i8, up: u8) {
   var body = Body(:piano, vec2(0, 5))
   thrown = vec2(F32(across), F32(up) + 1) / 16
-  var drops = [Drop { at: vec2(F32(x) / 128, 4.2), velocity: thrown, luck: 0.3 }]
+  var drops = [Drop { at: vec2(F32(x) / 128, 4.2), velocity: thrown, luck: 0.3, hole: 0 }]
   expect wash(edit body, edit drops) == 1
 
   // Past the flat of the underside, a drop may curl up around the corner and pull the toy down.
@@ -85,6 +90,7 @@ fn downpour() -> List<Drop> {
     at: vec2(F32(k % 55 - 27), F32(k / 55 - 27)) * 0.11 + vec2(0, 5),
     velocity: direction(F32(k)) * F32(k % 17),
     luck: F32(k % 10) / 10,
+    hole: 0,
     phase: Phase.all[k % 4],
     stream: vec2(0, 1),
   })
