@@ -100,8 +100,11 @@ canvas:active { cursor: grabbing; }
 .finished h2 { margin: 0; font-size: 1.5rem; font-weight: 800; }
 .finished p { margin: 2px 0 10px; }
 
-@media (max-width: 1000px) {
+/* A narrow window or a sideways phone has room for just the title's icon. A screen reader still gets the words. */
+@media (max-width: 1000px), (max-height: 500px) and (orientation: landscape) {
   .top-bar h1 span { position: absolute; clip-path: inset(50%); }
+}
+@media (max-width: 1000px) {
   .top-bar h1 { margin-right: 2px; }
   .hint, .parcels li { font-size: 0.78rem; }
 }
@@ -111,23 +114,25 @@ canvas:active { cursor: grabbing; }
   .hint { order: 2; }
 }
 
-/* On a sideways phone the controls are taller than the soil is deep. To stay off the lids they go to the very
-   bottom, and the picture makes way for a strip of soil that's as deep as they still need. */
+/* A sideways phone, or any other wide window that's as short. */
 @media (max-height: 500px) and (orientation: landscape) {
+  /* The controls are taller than the soil is deep. To stay off the lids they go to the very bottom, and the picture
+     makes way for a strip of soil that's as deep as they still need.
+
+     They need 86px: 32 for − and +, a gap of 2, 38 for the dial and 14 for the sum. The picture is 24.4 m high
+     (art/framing.stet), and the 5.05 m below the lids are 0.207 of that. So strip + 0.207 * (100vh - strip) has to
+     be at least 86px, which makes the strip 108.5px - 26.1vh. That's rounded to leave a pixel or two to spare. */
   canvas { --strip: max(0px, 110px - 26vh); height: calc(100% - var(--strip)); box-shadow: 0 30vh #33201e; }
   .valves { --top: calc(100% - var(--below) - 14px); }
-}
 
-/* Nor has it any sky to spare. No upright jet or its toy reaches the window's outer sixths, so the panels keep to
-   those. The news and the hint lie between them, and stay above the signs even with a row for each toy. */
-@media (max-height: 500px) and (orientation: landscape) {
+  /* Nor is there any sky to spare. No upright jet or its toy reaches the window's outer sixths, so the panels keep
+     to those. The news and the hint lie between them, and stay above the signs even with a row for each toy. */
   .top-bar {
     --side: calc(100vw / 6 - 6px);
     inset: 4px 4px auto; display: grid; gap: 0 4px; align-items: start;
     grid-template: "street news tools" auto "street hint tools" 1fr / var(--side) minmax(0, 1fr) var(--side);
   }
   .top-bar h1 { margin: 0; }
-  .top-bar h1 span { position: absolute; clip-path: inset(50%); }
   .group { grid-area: street; flex-wrap: wrap; justify-content: center; gap: 0; padding: 3px; }
   .group > button { min-width: 0; height: 38px; min-height: 0; padding: 0; font-size: 0.7rem; line-height: 1.15; }
   .group > [aria-label="Street"] {
