@@ -1,6 +1,7 @@
-// The street that README.md plays, step by step. Change the two together.
+// The street that README.md plays, step by step. Change the two together. The page's other tests
+// are in page_tests/, by subject.
 import test_tabs { becomes_true, wait }
-import ./helpers { click_each, clock, news, open_game, press_each, valves }
+import ./page_tests/helpers { click_each, clock, news, open_game, press_each, valves }
 
 with test_tabs
 
